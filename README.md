@@ -1,0 +1,3 @@
+# posline
+
+Reads and writes lines of instrument commands, such as `AXIS2:POS 1.5mm;VEL 3`, for a program in C.
