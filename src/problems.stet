@@ -1,0 +1,17 @@
+// Why a line or a batch of commands was refused.
+pub table Problem    | wording: Str {
+  bad_syntax         | "this isn't the form of a command"
+  unknown_command    | "no such command in this branch"
+  bad_keyword_number | "a keyword's number is missing, unexpected or out of range"
+  wrong_value_count  | "too few or too many values"
+  wrong_type         | "a value has the wrong type"
+  out_of_range       | "a number is out of range"
+  unknown_unit       | "this value has no such unit"
+  unknown_choice     | "a word isn't one of the choices"
+  bad_text           | "a text isn't UTF-8, or holds a line break or a zero byte"
+  too_large          | "a list, a text or a binary value is too large"
+  over_line_limit    | "a command doesn't fit on a line by itself"
+}
+
+// Returns a phrase to show to whoever sent the command.
+export fn Problem.message(self) -> Str { @wording }
