@@ -15,3 +15,6 @@ pub table Problem    | wording: Str {
 
 // Returns a phrase to show to whoever sent the command.
 export fn Problem.message(self) -> Str { @wording }
+
+// `offset` counts the bytes before the command, the value or the byte that's at fault.
+pub data LineError { problem: Problem, offset: Size }

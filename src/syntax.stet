@@ -1,0 +1,162 @@
+// Splits a line into statements, without knowing the tree or the types of the values.
+import ./branch { Header, Word }
+import ./parameters { max_binary_size }
+import ./problems { LineError, Problem }
+
+pub type Token =
+  // A number with any unit, or a word.
+  | bare([u8])
+  // What was between the quotes, with each doubled quote made single.
+  | quoted(List<u8>)
+  | block([u8])
+  // The bare items between parentheses.
+  | list(List<[u8]>)
+
+pub data Argument { offset: Size, token: Token }
+pub data Statement { offset: Size, header: Header, is_query: Bool, arguments: List<Argument> }
+
+// CR counts as a blank, so that a line can end in CR LF.
+const blanks = ascii_set(" \t\r")
+const word_bytes = ascii_set_where(c => c is 'A'..='Z' | 'a'..='z' | '0'..='9' | '_')
+const digits = ascii_set("0123456789")
+const ends_bare = ascii_set(",;()\"'#\n")
+
+type Reader { line: [u8], at: Size } where at <= line.size
+
+// Reads one whole line, which may end in a newline.
+pub fn read_line(line: [u8]) -> List<Statement> fails LineError {
+  var reader = Reader { line, at: 0 }, statements = List<Statement>()
+  reader.skip(blanks)
+  while not reader.is_at_end() {
+    statements.push(reader.statement())
+    if not reader.is_at_end() { reader.consume(';') }
+    reader.skip(blanks)
+  }
+
+  statements
+}
+
+// Reads a statement and any blanks after it.
+fn Reader.statement(edit self) -> Statement fails LineError {
+  offset = @at
+  header = @header()
+  is_query = @eat('?')
+  header_end = @at
+  @skip(blanks)
+
+  var arguments = List<Argument>()
+  if @at > header_end and not @is_at_end() and @peek() != ';' {
+    loop {
+      arguments.push(Argument { offset: @at, token: @token() })
+      @skip(blanks)
+      if not @eat(',') { break }
+      @skip(blanks)
+    }
+  }
+
+  Statement { offset, header, is_query, arguments }
+}
+
+fn Reader.header(edit self) -> Header fails LineError {
+  start = @at
+  if @eat('*') { return Header { is_rooted: false, words: [@word(start)] } }
+
+  is_rooted = @eat(':')
+  var words: List<Word> = [@word(@at)]
+  while @eat(':') { words.push(@word(@at)) }
+  Header { is_rooted, words }
+}
+
+// Reads the rest of the word that began at `start`.
+fn Reader.word(edit self, start: Size) -> Word fails LineError {
+  require start <= @at
+
+  if not (@peek() is some(first) and first.is_letter()) { fail @error(:bad_syntax) }
+  @skip(word_bytes)
+  typed = @line[start..@at]
+  spelling = typed.trim_end_chars(digits)
+  if spelling.size == typed.size { return Word { spelling } }
+
+  number = typed[spelling.size..].parse_digits(10)
+    else fail LineError { problem: :bad_keyword_number, offset: start }
+  Word { spelling, number }
+}
+
+fn Reader.token(edit self) -> Token fails LineError {
+  match @peek() {
+    some('"') => :quoted(@quoted('"'))
+    some('\'') => :quoted(@quoted('\''))
+    some('#') => :block(@block())
+    some('(') => :list(@list())
+    else => :bare(@bare())
+  }
+}
+
+fn Reader.bare(edit self) -> [u8] fails LineError {
+  rest = @line[@at..]
+  bare = rest[..rest.find_in_or_end(ends_bare)].trim_end_chars(blanks)
+  if bare.is_empty() { fail @error(:bad_syntax) }
+  @at += bare.size
+  bare
+}
+
+fn Reader.quoted(edit self, quote: u8) -> List<u8> fails LineError {
+  unclosed = @error(:bad_syntax)
+  @consume(quote)
+  var text = List<u8>()
+  loop {
+    byte = @peek() else fail unclosed
+    if byte == '\n' { fail unclosed }
+    @at += 1
+    if byte == quote and not @eat(quote) { return text }
+    text.push(byte)
+  }
+}
+
+fn Reader.block(edit self) -> [u8] fails LineError {
+  (start, size) = block_prefix(@line[@at..]) else fail @error(:bad_syntax)
+  bytes = @line[@at..].slice(start, start + size) else fail @error(:bad_syntax)
+  @at += start + size
+  bytes
+}
+
+// A binary value starts with `#`, a digit from 1 to 9, and then that many digits, which give its
+// size. Returns the size of that prefix and of the value, if `bytes` starts with a whole prefix.
+fn block_prefix(bytes: [u8]) -> (Size, Size)? {
+  ['#', width, ..] = bytes else return none
+  if width is not '1'..='9' { return none }
+  end = 2 + Int(width - '0')
+  (end, try (try bytes.slice(2, end)).parse_digits_max(10, max_binary_size))
+}
+
+fn Reader.list(edit self) -> List<[u8]> fails LineError {
+  @consume('(')
+  @skip(blanks)
+  var items = List<[u8]>()
+  if @eat(')') { return items }
+  loop {
+    items.push(@bare())
+    @skip(blanks)
+    if @eat(')') { return items }
+    @consume(',')
+    @skip(blanks)
+  }
+}
+
+fn Reader.peek(self) -> u8? { @line.get(@at) }
+
+fn Reader.is_at_end(self) -> Bool { @line[@at..] is [] | ['\n'] }
+
+fn Reader.skip(edit self, set: AsciiSet) { @at = @line.skip(@at, set) }
+
+fn Reader.eat(edit self, byte: u8) -> Bool {
+  if @peek() != byte { return false }
+  @at += 1
+  true
+}
+
+fn Reader.consume(edit self, byte: u8) fails LineError {
+  if not @eat(byte) { fail @error(:bad_syntax) }
+}
+
+fn Reader.error(self, problem: Problem) -> LineError { LineError { problem, offset: @at } }
