@@ -1,6 +1,7 @@
 // The declared commands, arranged by their keywords.
 import ./keywords
 import ./names { Keyword, Name }
+import ./numbers { is_unit_name }
 import ./parameters { IntRange, Parameter, Quantity }
 
 pub data Declaration {
@@ -17,6 +18,7 @@ pub table TreeProblem | wording: Str {
   declared_twice      | "an earlier command has the same name"
   bad_numbers         | "each # needs one range, which can't be empty or go below 0"
   empty_range         | "a parameter's range is empty"
+  bad_units           | "a unit's name is malformed or repeated"
   bad_choices         | "the choices have to be one or more keywords"
   clashing_choices    | "two choices share a spelling"
 }
@@ -92,6 +94,10 @@ fn check_range(range: IntRange) fails TreeProblem {
 fn check_quantity(quantity: Quantity) fails TreeProblem {
   // This is written with `not` so that it refuses NaN too.
   if not quantity.min <= quantity.max { fail :empty_range }
+  for index, unit in quantity.units {
+    is_repeated = quantity.units[..index].any(earlier => earlier.name == unit.name)
+    if is_repeated or not is_unit_name(unit.name) { fail :bad_units }
+  }
 }
 
 fn check_choices(choices: [Text]) fails TreeProblem {

@@ -1,4 +1,4 @@
-import ./parameters { IntegerList, NumberList }
+import ./parameters { IntegerList, NumberList, Unit }
 
 fn problem_in(declarations: [Declaration]) -> TreeProblem? {
   _ = Tree.new(declarations) catch error { return error.problem }
@@ -66,4 +66,15 @@ test problem_with {
   :choice([])                                    => :bad_choices
   :choice(["FAST", "slow"])                      => :bad_choices
   :choice(["STEP", "FLY", "STEPwise"])           => :clashing_choices
+}
+
+fn problem_with_units(unit_names: [Str]) -> TreeProblem? {
+  units = unit_names.map(name => Unit { name, power: 0 })
+  problem_with(:number(Quantity { min: 0.0, max: 1.0, units }))
+}
+
+test problem_with_units {
+  ["meV", "MeV"]     => none
+  ["mm", "um", "mm"] => :bad_units
+  ["e3"]             => :bad_units
 }

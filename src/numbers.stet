@@ -1,0 +1,64 @@
+// Integers, and decimal numbers with their units.
+import ./parameters { Unit }
+import ./problems { Problem }
+
+const digits = ascii_set("0123456789")
+const digits_and_point = ascii_set("0123456789.")
+const unit_signs = ascii_set("%/")
+
+pub fn read_integer(text: [u8]) -> Int fails Problem {
+  start = after_sign(text, 0)
+  if start == text.size or text.skip(start, digits) < text.size { fail :wrong_type }
+  text.to_int() else fail :out_of_range
+}
+
+// Returns the nearest F64 to a number such as `-1.5e3 um`, once its unit has been applied.
+pub fn read_number(text: [u8], units: [Unit]) -> F64 fails Problem {
+  mantissa = text[..text.skip(after_sign(text, 0), digits_and_point)]
+  if mantissa.count(byte => byte == '.') > 1 or not mantissa.any(byte => byte.is_digit()) {
+    fail :wrong_type
+  }
+
+  rest = text[mantissa.size..]
+  exponent = rest[..exponent_size(rest)]
+  power = power_of(rest[exponent.size..].trim_start(), units)
+
+  // The unit is applied to the exponent, since multiplying would round twice, and could put `9um`
+  // over a limit of 0.009. No unit makes a difference to an exponent that's too large for an Int.
+  typed = if exponent.is_empty() { 0 } else { exponent[1..].to_int() }
+  scaled = match typed?.checked_add(power) {
+    some(sum) => concat([mantissa, "e{sum}"])
+    none => concat([mantissa, exponent])
+  }
+
+  scaled.to_float() else fail :out_of_range
+}
+
+// Whether `name` can follow a number without being taken for a part of it, or for a separator.
+pub fn is_unit_name(name: [u8]) -> Bool {
+  name.first() is some(first)
+    and starts_unit(first)
+    and exponent_size(name) == 0
+    and name.all(byte => starts_unit(byte) or byte.is_digit() or byte == '^')
+}
+
+// The bytes from 128 up allow units such as `µm` and `°`.
+fn starts_unit(byte: u8) -> Bool { byte.is_letter() or unit_signs.has(byte) or byte >= 128 }
+
+fn power_of(unit_name: [u8], units: [Unit]) -> Int fails Problem {
+  if unit_name.is_empty() { return 0 }
+  unit = units.first_where(unit => unit.name.bytes == unit_name) else fail :unknown_unit
+  unit.power
+}
+
+// Returns the size of the exponent that `text` starts with, or 0. The `e` of `8eV` starts none.
+fn exponent_size(text: [u8]) -> Size {
+  if text is not ['e' | 'E', ..] { return 0 }
+  start = after_sign(text, 1)
+  end = text.skip(start, digits)
+  if end > start { end } else { 0 }
+}
+
+fn after_sign(text: [u8], at: Size) -> Size {
+  if text.get(at) is some('+' | '-') { at + 1 } else { at }
+}

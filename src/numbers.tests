@@ -1,0 +1,58 @@
+const units = [
+  Unit { name: "mm", power: 0 },
+  Unit { name: "um", power: -3 },
+  Unit { name: "µm", power: -3 },
+  Unit { name: "eV", power: 1 },
+]
+
+test read_integer {
+  "0"                    => 0
+  "+007"                 => 7
+  "-9223372036854775808" => Int.min_value()
+}
+
+test "an integer is only a sign and digits" {
+  expect read_integer(each("", "-", "1.0", "1e3", "1 2", "--1", "1mm", "ON")) fails :wrong_type
+  expect read_integer("9223372036854775808") fails :out_of_range
+}
+
+fn number(text: Str) -> F64 { read_number(text, units) }
+
+test "a number is read in its parameter's own unit" {
+  expect number("3") == 3.0
+  expect number("-.5") == -0.5
+  expect number("+2.") == 2.0
+  expect number("1.5mm") == 1.5
+  expect number("1500 um") == 1.5
+  expect number("1.5E3µm") == 1.5
+  expect number("25e-1") == 2.5
+  expect number("8eV") == 80.0
+  expect number("8e+1eV") == 800.0
+  expect number("0e99999999999999999999") == 0.0
+  expect number("1e-9223372036854775808um") == 0.0
+}
+
+test "a unit is applied without a second rounding" (micrometers: u32) {
+  in_millimeters = "{micrometers / 1000}.{Int(micrometers % 1000).zero_pad(3)}"
+  expect number("{micrometers}um") == in_millimeters.to_float()
+  expect number("9um") == 0.009 and 9.0 * 0.001 != 0.009
+}
+
+test "a bad number is refused" {
+  expect number(each("", ".", "-", "mm", "1.2.3", "nan", "inf", "- 1")) fails :wrong_type
+  expect number(each("1MM", "1ev", "1km", "1e", "1e+", "1 2", "1mm mm", "0x10")) fails :unknown_unit
+  expect number(each("1e309", "1e308eV", "1e9223372036854775807eV")) fails :out_of_range
+  expect number("1e309um") == 1e306
+}
+
+test is_unit_name {
+  "mm/s^2" => true
+  "eV"     => true
+  "°"      => true
+  "%"      => true
+  ""       => false
+  "2m"     => false
+  "e3"     => false
+  "m m"    => false
+  "m;"     => false
+}
