@@ -1,2 +1,3 @@
 // Reads and writes lines of instrument commands, such as `AXIS2:POS 1.5mm;VEL 3`.
+import ./src/parser
 import ./src/tree

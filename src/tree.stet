@@ -1,8 +1,10 @@
 // The declared commands, arranged by their keywords.
+import ./branch { Word }
 import ./keywords
 import ./names { Keyword, Name }
 import ./numbers { is_unit_name }
 import ./parameters { IntRange, Parameter, Quantity }
+import ./problems { Problem }
 
 pub data Declaration {
   // Such as `AXIS#:POSition`. A query ends in `?`, and is declared by itself.
@@ -10,6 +12,16 @@ pub data Declaration {
   // The range of each `#` in the name, in order.
   numbers: List<IntRange> = [],
   parameters: List<Parameter> = [],
+}
+
+// Fails unless a command of this kind can have these keyword numbers, and this many values.
+pub fn Declaration.check_shape(self, numbers: [Int], value_count: Size) fails Problem {
+  if numbers.size != @numbers.size { fail :bad_keyword_number }
+  for index, range in @numbers {
+    if not range.has(numbers[index]) { fail :bad_keyword_number }
+  }
+
+  if value_count != @parameters.size { fail :wrong_value_count }
 }
 
 pub table TreeProblem | wording: Str {
@@ -48,6 +60,21 @@ export fn Tree.new(declarations: [Declaration]) -> Tree fails TreeError {
 
 // Returns the position of the declaration that has exactly this name, for a caller to switch on.
 export fn Tree.position(self, name: Str) -> Int? { @commands.position(try Name.read(name)) }
+
+// Returns the declaration that a path of typed words leads to. Their numbers aren't checked
+// against its ranges.
+pub fn Tree.find(self, path: [Word], is_query: Bool) -> read Declaration fails Problem {
+  var found = List<Keyword>()
+  for word in path {
+    branch = @branches.get(found) else fail :unknown_command
+    keyword = branch.first_where(each => keywords.answers_to(each.spelling, word.spelling))
+      else fail :unknown_command
+    if keyword.is_numbered != (word.number is not none) { fail :bad_keyword_number }
+    found.push(keyword)
+  }
+
+  @commands.get(Name { keywords: found, is_query }) else fail :unknown_command
+}
 
 fn Tree.declare(edit self, declaration: Declaration) fails TreeProblem {
   name = Name.read(declaration.name) else fail :bad_name

@@ -1,0 +1,65 @@
+// The tree that the tests share, with every kind of name and of parameter.
+import ./commands { Command }
+import ./parameters { IntRange, IntegerList, NumberList, Quantity, Unit, Value }
+import ./tree { Declaration, Tree }
+
+pub fn stage_tree() -> Tree {
+  axes = IntRange { min: 1, max: 4 }
+  millimeters = Quantity {
+    min: -50.0,
+    max: 50.0,
+    units: [Unit { name: "mm", power: 0 }, Unit { name: "um", power: -3 }],
+  }
+
+  any_number = Quantity { min: -F64.infinity(), max: F64.infinity() }
+  any_integer = IntRange { min: Int.min_value(), max: Int.max_value() }
+  no_limit = u32.max_value()
+
+  Tree.new([
+    Declaration { name: "*RST" },
+    Declaration { name: "*IDN?" },
+    Declaration { name: "STOP" },
+    Declaration { name: "AXIS#:STOP", numbers: [axes] },
+    Declaration { name: "AXIS#:POSition", numbers: [axes], parameters: [:number(millimeters)] },
+    Declaration { name: "AXIS#:POSition?", numbers: [axes] },
+    Declaration { name: "AXIS#:VELocity", numbers: [axes], parameters: [:number(any_number)] },
+    Declaration {
+      name: "AXIS#:ROTate",
+      numbers: [IntRange { min: 4, max: 4 }],
+      parameters: [:integer(any_integer)],
+    },
+    Declaration {
+      name: "AXIS#:LIMit#:ENABle",
+      numbers: [axes, IntRange { min: 0, max: 1 }],
+      parameters: [:boolean],
+    },
+    Declaration {
+      name: "SCAN",
+      parameters: [:choice(["STEPwise", "FLY"]), :integer(IntRange { min: 1, max: 100 })],
+    },
+    Declaration { name: "SCAN:NAME", parameters: [:text(no_limit)] },
+    Declaration { name: "SCAN:TABLe", parameters: [:binary(no_limit)] },
+    Declaration {
+      name: "SCAN:AXES",
+      parameters: [:integers(IntegerList { item: axes, max_count: 4 })],
+    },
+    Declaration {
+      name: "SCAN:POINts",
+      parameters: [:numbers(NumberList { item: millimeters, max_count: no_limit })],
+    },
+  ]) catch _ {
+    panic("the tests' tree is valid")
+  }
+}
+
+pub fn position(axis: Int, millimeters: F64) -> Command {
+  Command { name: "AXIS#:POSition", numbers: [axis], values: [:number(millimeters)] }
+}
+
+pub fn velocity(axis: Int, speed: F64) -> Command {
+  Command { name: "AXIS#:VELocity", numbers: [axis], values: [:number(speed)] }
+}
+
+pub fn scan_setting(keyword: Str, value: Value) -> Command {
+  Command { name: "SCAN:{keyword}", values: [value] }
+}

@@ -1,0 +1,36 @@
+// Turns a token into a value of its parameter's type.
+import ./keywords
+import ./numbers { read_integer, read_number }
+import ./parameters { Parameter, Value, permits }
+import ./problems { Problem }
+import ./syntax { Token }
+
+pub fn read_value(token: Token, parameter: Parameter) -> Value fails Problem {
+  claim if succeeds { permits(parameter, result) }
+
+  value: Value = match (parameter, token) {
+    (:integer(_), :bare(text)) => :integer(read_integer(text))
+    (:number(quantity), :bare(text)) => :number(read_number(text, quantity.units))
+    (:boolean, :bare(word)) => :boolean(read_boolean(word))
+    (:choice(choices), :bare(word)) => :choice(read_choice(word, choices))
+    (:text(_), :quoted(bytes)) => :text(bytes.utf8() else fail :bad_text)
+    (:binary(_), :block(bytes)) => :binary(bytes)
+    (:integers(_), :list(items)) => :integers(items.map(item => read_integer(item)))
+    (:numbers(list), :list(items)) =>
+      :numbers(items.map(item => read_number(item, list.item.units)))
+    else => fail :wrong_type
+  }
+
+  parameter.check(value)
+  value
+}
+
+fn read_boolean(word: [u8]) -> Bool fails Problem {
+  if word == "1" or word.equals_no_case_ascii("ON") { return true }
+  if word == "0" or word.equals_no_case_ascii("OFF") { return false }
+  fail :wrong_type
+}
+
+fn read_choice(word: [u8], choices: [Text]) -> Text fails Problem {
+  choices.first_where(choice => keywords.answers_to(choice, word)) else fail :unknown_choice
+}
