@@ -122,7 +122,7 @@ fn Reader.block(edit self) -> [u8] fails LineError {
 
 // A binary value starts with `#`, a digit from 1 to 9, and then that many digits, which give its
 // size. Returns the size of that prefix and of the value, if `bytes` starts with a whole prefix.
-fn block_prefix(bytes: [u8]) -> (Size, Size)? {
+pub fn block_prefix(bytes: [u8]) -> (Size, Size)? {
   ['#', width, ..] = bytes else return none
   if width is not '1'..='9' { return none }
   end = 2 + Int(width - '0')
