@@ -62,3 +62,17 @@ fn exponent_size(text: [u8]) -> Size {
 fn after_sign(text: [u8], at: Size) -> Size {
   if text.get(at) is some('+' | '-') { at + 1 } else { at }
 }
+
+// Returns the fewest digits that read back as `x`, with an exponent only if that's shorter.
+pub fn number_text(x: F64) -> Text {
+  require x.is_finite()
+
+  if x == 0.0 {
+    return if x.bits() == 0 { "0" } else { "-0" }
+  }
+
+  (significand, exponent) = x.decimal_digits() else panic("a finite number has digits")
+  plain = x.without_exponent()
+  scientific = "{significand}e{exponent}"
+  if scientific.size < plain.size { scientific } else { plain }
+}

@@ -1,3 +1,5 @@
+import random
+
 const units = [
   Unit { name: "mm", power: 0 },
   Unit { name: "um", power: -3 },
@@ -55,4 +57,27 @@ test is_unit_name {
   "e3"     => false
   "m m"    => false
   "m;"     => false
+}
+
+test "a number is written in few bytes" {
+  expect number_text(3.0) == "3"
+  expect number_text(-1.5) == "-1.5"
+  expect number_text(100.0) == "100"
+  expect number_text(12000.0) == "12e3"
+  expect number_text(0.025) == "0.025"
+  expect number_text(0.00025) == "25e-5"
+  expect number_text(0.0) == "0" and number_text(-0.0) == "-0"
+}
+
+test "a written number reads back bit for bit" (seed: u64) {
+  var rng = random.new(seed)
+  for _ in 0..100 {
+    x = F64.from_bits((u64(rng.below(1 << 32)) << 32) | u64(rng.below(1 << 32)))
+    if x.is_finite() { expect number(number_text(x)).bits() == x.bits() }
+  }
+}
+
+test "so do the extremes" {
+  x = each(F64.max_value(), F64.min_value(), F64.smallest_normal(), F64.from_bits(1), -0.0, 1e23)
+  expect number(number_text(x)).bits() == x.bits()
 }

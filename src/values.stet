@@ -1,6 +1,6 @@
-// Turns a token into a value of its parameter's type.
+// Turns a token into a value of its parameter's type, and a value into bytes.
 import ./keywords
-import ./numbers { read_integer, read_number }
+import ./numbers { number_text, read_integer, read_number }
 import ./parameters { Parameter, Value, permits }
 import ./problems { Problem }
 import ./syntax { Token }
@@ -34,3 +34,29 @@ fn read_boolean(word: [u8]) -> Bool fails Problem {
 fn read_choice(word: [u8], choices: [Text]) -> Text fails Problem {
   choices.first_where(choice => keywords.answers_to(choice, word)) else fail :unknown_choice
 }
+
+// Appends a value that its parameter permits. A number needs no unit, so it's given none.
+pub fn write_value(edit out: List<u8>, value: Value) {
+  match value {
+    :integer(n) => out.extend("{n}")
+    :number(x) => out.extend(number_text(x))
+    :boolean(is_on) => out.push(if is_on { '1' } else { '0' })
+    :choice(keyword) => out.extend(keywords.short_spelling(keyword))
+    :text(text) => out.extend(quoted(text))
+    :binary(bytes) => {
+      size = "{bytes.size}"
+      out.extend("#{size.size}{size}")
+      out.extend(bytes)
+    }
+    :integers(items) => out.extend(listed(items.map(n => "{n}")))
+    :numbers(items) => out.extend(listed(items.map(x => number_text(x))))
+  }
+}
+
+// Uses whichever quote has to be doubled less often.
+fn quoted(text: Str) -> Text {
+  quote = if text.count("'") < text.count("\"") { "'" } else { "\"" }
+  quote + text.replace(quote, quote + quote) + quote
+}
+
+fn listed(items: [Text]) -> Text { "(" + items.join(",") + ")" }

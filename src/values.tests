@@ -1,0 +1,22 @@
+fn written(value: Value) -> Text {
+  var out = List<u8>()
+  write_value(edit out, value)
+  out.utf8_lossy()
+}
+
+test written {
+  :integer(-12)                 => "-12"
+  :number(1.5)                  => "1.5"
+  :boolean(true)                => "1"
+  :boolean(false)               => "0"
+  :choice("STEPwise")           => "STEP"
+  :text("")                     => `""`
+  :text("it's")                 => `"it's"`
+  :text(`a "b"`)                => `'a "b"'`
+  :text(`'"`)                   => `"'"""`
+  :binary([])                   => "#10"
+  :binary(List.filled(10, 'x')) => "#210xxxxxxxxxx"
+  :integers([])                 => "()"
+  :integers([1, -2])            => "(1,-2)"
+  :numbers([0.5, 1e9])          => "(0.5,1e9)"
+}
