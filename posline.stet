@@ -2,3 +2,4 @@
 import ./src/framing
 import ./src/parser
 import ./src/tree
+import ./src/writer

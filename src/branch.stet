@@ -12,6 +12,20 @@ pub fn Header.path_from(self, branch: [Word]) -> List<Word> {
   if @is_rooted or is_common(@words) { @words } else { branch + @words }
 }
 
+// Returns the header with the fewest words that means `path` when it's typed in `branch`.
+pub fn Header.shortest(branch: [Word], path: [Word]) -> Header {
+  claim result.path_from(branch) == path
+
+  if is_common(path) { return Header { is_rooted: false, words: path } }
+  if branch.size < path.size
+      and path[..branch.size] == branch
+      and not is_common(path[branch.size..]) {
+    return Header { is_rooted: false, words: path[branch.size..] }
+  }
+
+  Header { is_rooted: true, words: path }
+}
+
 // Returns the branch that the next command inherits, after `path` was reached from `branch`.
 pub fn branch_after(branch: [Word], path: [Word]) -> List<Word> {
   if is_common(path) { branch } else { path[..max(path.size - 1, 0)] }

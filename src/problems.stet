@@ -18,3 +18,6 @@ export fn Problem.message(self) -> Str { @wording }
 
 // `offset` counts the bytes before the command, the value or the byte that's at fault.
 pub data LineError { problem: Problem, offset: Size }
+
+// `command` is the position in the batch of the first one that's at fault, from 0.
+pub data BatchError { problem: Problem, command: Size }

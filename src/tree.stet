@@ -1,5 +1,6 @@
 // The declared commands, arranged by their keywords.
 import ./branch { Word }
+import ./commands { Command }
 import ./keywords
 import ./names { Keyword, Name }
 import ./numbers { is_unit_name }
@@ -74,6 +75,23 @@ pub fn Tree.find(self, path: [Word], is_query: Bool) -> read Declaration fails P
   }
 
   @commands.get(Name { keywords: found, is_query }) else fail :unknown_command
+}
+
+// Returns the path to a command in short spellings, or fails if the command is invalid.
+pub fn Tree.path_to(self, command: Command) -> List<Word> fails Problem {
+  position = @position(command.name) else fail :unknown_command
+  declaration = @commands.value_at(position)
+  declaration.check_shape(command.numbers, command.values.size)
+  for index, parameter in declaration.parameters { parameter.check(command.values[index]) }
+
+  var path = List<Word>(), used = 0
+  for keyword in @commands.key_at(position).keywords {
+    number = if keyword.is_numbered { command.numbers[used] } else { none }
+    path.push(Word { spelling: keywords.short_spelling(keyword.spelling), number })
+    used += Int(keyword.is_numbered)
+  }
+
+  path
 }
 
 fn Tree.declare(edit self, declaration: Declaration) fails TreeProblem {

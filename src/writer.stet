@@ -1,0 +1,93 @@
+import ./branch { Header, Word, branch_after }
+import ./commands { Command }
+import ./framing { line_size }
+import ./parser { parse }
+import ./problems { BatchError }
+import ./tree { Tree }
+import ./values { write_value }
+
+pub data Line {
+  // Ready to send, with a newline at the end.
+  bytes: List<u8>,
+  // How many of the batch's commands it holds.
+  command_count: Size,
+}
+
+// Packs the commands, in order, into as few lines as it can, each of at most `limit` bytes with its
+// newline. If any command is invalid or doesn't fit, no line is returned.
+export fn write(tree: Tree, commands: [Command], limit: Int) -> List<Line> fails BatchError {
+  claim if succeeds {
+    every line in result { line.bytes.size <= limit }
+  }
+
+  claim if succeeds { reads_back(tree, result, commands) }
+
+  lines = pack(tree, commands, limit)
+
+  // A slip here would move a motor to the wrong place, so nothing leaves without being read back.
+  if not reads_back(tree, lines, commands) { panic("written lines read back as their commands") }
+  lines
+}
+
+fn pack(tree: Tree, commands: [Command], limit: Int) -> List<Line> fails BatchError {
+  var lines = List<Line>(), branch = List<Word>()
+  for index, command in commands {
+    path = tree.path_to(command) catch problem { fail BatchError { problem, command: index } }
+
+    if edit lines.last() is some(line) {
+      next = statement(Header.shortest(branch, path), command)
+      if line.bytes.size + next.size <= limit {
+        line.bytes[line.bytes.size - 1] = ';'  // This was the newline.
+        line.bytes.extend(next)
+        line.command_count += 1
+        branch = branch_after(branch, path)
+        continue
+      }
+    }
+
+    bytes = statement(Header.shortest([], path), command)
+    if bytes.size > limit {
+      fail BatchError { problem: :over_line_limit, command: index }
+    }
+
+    lines.push(Line { bytes, command_count: 1 })
+    branch = branch_after([], path)
+  }
+
+  lines
+}
+
+// Returns a command's bytes, with a newline after them.
+fn statement(header: Header, command: Command) -> List<u8> {
+  var out = List<u8>()
+  for index, word in header.words {
+    if index > 0 or header.is_rooted { out.push(':') }
+    out.extend(word.spelling)
+    if word.number is some(number) { out.extend("{number}") }
+  }
+
+  if command.name.ends_with("?") { out.push('?') }
+  for index, value in command.values {
+    out.push(if index == 0 { ' ' } else { ',' })
+    write_value(edit out, value)
+  }
+
+  out.push('\n')
+  out
+}
+
+// Whether a receiver would find each line's end, and get `commands` by parsing each one alone.
+fn reads_back(tree: Tree, lines: [Line], commands: [Command]) -> Bool {
+  var done = 0
+  for line in lines {
+    found = parse(tree, line.bytes) catch _ { return false }
+    if line_size(line.bytes) != line.bytes.size or found.size != line.command_count { return false }
+    if found.size > commands.size - done or found != commands[done..done + found.size] {
+      return false
+    }
+
+    done += found.size
+  }
+
+  done == commands.size
+}
