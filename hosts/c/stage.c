@@ -1,0 +1,144 @@
+// A small control daemon. Standard input and output stand in for its socket, and an array for its
+// motors.
+#include <errno.h>
+#include <stdio.h>
+#include <string.h>
+#include <unistd.h>
+
+#include "literals.h"
+#include "posline.h"
+
+enum { AXIS_COUNT = 3, REPLY_LIMIT = 48, RECEIVE_LIMIT = 1 << 16 };
+
+#define AXES LIST(posline_IntRange, {.min = 1, .max = AXIS_COUNT})
+#define UNITS(whole, thousandth) LIST(posline_Unit, {TEXT(whole), 0}, {TEXT(thousandth), -3})
+#define MILLIMETERS {.min = -50, .max = 50, .units = UNITS("mm", "um")}
+#define SPEED {.min = 0.001, .max = 10, .units = UNITS("mm/s", "um/s")}
+
+typedef enum { SET_POSITION, GET_POSITION, SET_VELOCITY, SET_POINTS, SET_TABLE, GET_SETUP } Action;
+
+static const posline_Declaration declarations[] = {
+  [SET_POSITION] = {
+    .name = TEXT("AXIS#:POSition"),
+    .numbers = AXES,
+    .parameters = LIST(posline_Parameter, {.kind = posline_Parameter_number, .number = MILLIMETERS}),
+  },
+  [GET_POSITION] = {.name = TEXT("AXIS#:POSition?"), .numbers = AXES},
+  [SET_VELOCITY] = {
+    .name = TEXT("AXIS#:VELocity"),
+    .numbers = AXES,
+    .parameters = LIST(posline_Parameter, {.kind = posline_Parameter_number, .number = SPEED}),
+  },
+  [SET_POINTS] = {
+    .name = TEXT("SCAN:POINts"),
+    .parameters = LIST(posline_Parameter,
+                       {.kind = posline_Parameter_numbers, .numbers = {.item = MILLIMETERS, .max_count = 1000}}),
+  },
+  [SET_TABLE] = {
+    .name = TEXT("SCAN:TABLe"),
+    .parameters = LIST(posline_Parameter, {.kind = posline_Parameter_binary, .binary = 4096}),
+  },
+  [GET_SETUP] = {.name = TEXT("SETup?")},
+};
+
+static struct { double position, velocity; } motors[AXIS_COUNT] = {{0, 1}, {0, 1}, {0, 1}};
+
+// Replies with the lines that would put every motor back as it is now.
+static void send_setup(const posline_Tree *tree) {
+  int64_t axes[2 * AXIS_COUNT];
+  posline_Value values[2 * AXIS_COUNT];
+  posline_Command batch[2 * AXIS_COUNT];
+  for (size_t i = 0; i < COUNT(batch); i++) {
+    bool is_velocity = i % 2 == 0;
+    axes[i] = i / 2 + 1;
+    values[i] = (posline_Value){
+      .kind = posline_Value_number,
+      .number = is_velocity ? motors[i / 2].velocity : motors[i / 2].position,
+    };
+    batch[i] = (posline_Command){
+      .name = declarations[is_velocity ? SET_VELOCITY : SET_POSITION].name,
+      .numbers = {.data = &axes[i], .size = 1},
+      .values = {.data = &values[i], .size = 1},
+    };
+  }
+
+  posline_LineListOrBatchError lines = posline_write(tree, (posline_CommandSlice){batch, COUNT(batch)}, REPLY_LIMIT);
+  if (lines.kind == posline_LineListOrBatchError_failed) {
+    posline_Str why = posline_Problem_message(lines.failed.problem);
+    printf("error: %.*s\n", (int)why.size, why.data);
+    return;
+  }
+
+  for (size_t i = 0; i < lines.ok.size; i++) fwrite(lines.ok.data[i].bytes.data, 1, lines.ok.data[i].bytes.size, stdout);
+  posline_drop_LineList(&lines.ok);
+}
+
+// The command matches its declaration, so its numbers and values need no checks here.
+static void execute(const posline_Tree *tree, const posline_Command *command) {
+  const int64_t *numbers = command->numbers.data;
+  const posline_Value *values = command->values.data;
+  switch ((Action)posline_Tree_position(tree, (posline_Str){command->name.data, command->name.size}).value) {
+    case SET_POSITION: motors[numbers[0] - 1].position = values[0].number; break;
+    case GET_POSITION: printf("%.15g\n", motors[numbers[0] - 1].position); break;
+    case SET_VELOCITY: motors[numbers[0] - 1].velocity = values[0].number; break;
+    case SET_POINTS: printf("loaded %zu points\n", values[0].numbers.size); break;
+    case SET_TABLE: printf("loaded %zu bytes\n", values[0].binary.size); break;
+    case GET_SETUP: send_setup(tree); break;
+  }
+}
+
+static void handle_line(const posline_Tree *tree, posline_Bytes line) {
+  posline_CommandListOrLineError commands = posline_parse(tree, line);
+  if (commands.kind == posline_CommandListOrLineError_failed) {
+    posline_Str why = posline_Problem_message(commands.failed.problem);
+    printf("error at column %lld: %.*s\n", (long long)commands.failed.offset + 1, (int)why.size, why.data);
+    return;
+  }
+
+  for (size_t i = 0; i < commands.ok.size; i++) execute(tree, &commands.ok.data[i]);
+  posline_drop_CommandList(&commands.ok);
+}
+
+// Handles lines until the peer closes the connection. Returns what went wrong, or NULL.
+static const char *serve(const posline_Tree *tree, int socket) {
+  static uint8_t buffer[RECEIVE_LIMIT];
+  size_t size = 0;
+
+  // Dropping a full buffer and reading on could run the rest of a binary value as commands.
+  while (size < sizeof buffer) {
+    ssize_t received = read(socket, buffer + size, sizeof buffer - size);
+    if (received < 0 && errno == EINTR) continue;
+    if (received < 0) return strerror(errno);
+
+    // A line that was cut off isn't run, since its `POS 1` may be the start of `POS 15`.
+    if (received == 0) return size == 0 ? NULL : "the last line was cut off";
+    size += received;
+
+    size_t done = 0;
+    posline_IntOrNone line;
+    while ((line = posline_line_size((posline_Bytes){buffer + done, size - done})).is_some) {
+      handle_line(tree, (posline_Bytes){buffer + done, line.value});
+      done += line.value;
+    }
+
+    fflush(stdout);
+    size -= done;
+    memmove(buffer, buffer + done, size);
+  }
+
+  return "a line is too long";
+}
+
+int main(void) {
+  posline_TreeOrTreeError tree = posline_Tree_new((posline_DeclarationSlice){declarations, COUNT(declarations)});
+  if (tree.kind == posline_TreeOrTreeError_failed) {
+    posline_Str why = posline_TreeProblem_message(tree.failed.problem);
+    fprintf(stderr, "%s: %.*s\n", declarations[tree.failed.declaration].name.data, (int)why.size, why.data);
+    return 1;
+  }
+
+  const char *problem = serve(&tree.ok, STDIN_FILENO);
+  if (problem) fprintf(stderr, "closing: %s\n", problem);
+  posline_drop_Tree(&tree.ok);
+  return problem ? 1 : 0;
+}
