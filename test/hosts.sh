@@ -10,3 +10,6 @@ compile() {
 
 compile stage
 sh hosts/c/stage_test.sh dist/stage
+
+compile library_test
+dist/library_test

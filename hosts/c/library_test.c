@@ -1,0 +1,152 @@
+// Tests the library as C sees it: every kind of value, each failure, threads, and large inputs.
+#include <math.h>
+#include <pthread.h>
+#include <stdio.h>
+#include <stdlib.h>
+#include <string.h>
+
+#include "literals.h"
+#include "posline.h"
+
+#define EXPECT(condition) \
+  ((condition) ? (void)0 : (printf("FAILED at line %d: %s\n", __LINE__, #condition), exit(1)))
+
+// Whether one of the library's texts or lists of bytes holds just this literal.
+#define HOLDS(list, literal) ((list).size == sizeof(literal) - 1 && !memcmp((list).data, literal, (list).size))
+#define BYTES(literal) ((posline_Bytes){(const uint8_t *)literal, sizeof(literal) - 1})
+
+#define ANY_INTEGER {.min = INT64_MIN, .max = INT64_MAX}
+#define ANY_LENGTH {.min = -INFINITY, .max = INFINITY, .units = LIST(posline_Unit, {TEXT("um"), -3})}
+#define BINARY {.kind = posline_Parameter_binary, .binary = UINT32_MAX}
+#define NUMBERS {.kind = posline_Parameter_numbers, .numbers = {ANY_LENGTH, UINT32_MAX}}
+
+static const posline_Declaration declarations[] = {
+  {
+    .name = TEXT("SLOT#:EVERything"),
+    .numbers = LIST(posline_IntRange, {.min = 0, .max = 9}),
+    .parameters = LIST(posline_Parameter,
+                       {.kind = posline_Parameter_integer, .integer = ANY_INTEGER},
+                       {.kind = posline_Parameter_number, .number = ANY_LENGTH},
+                       {.kind = posline_Parameter_boolean},
+                       {.kind = posline_Parameter_choice, .choice = LIST(posline_Text, TEXT("FLY"), TEXT("STEPwise"))},
+                       {.kind = posline_Parameter_text, .text = 20},
+                       BINARY,
+                       {.kind = posline_Parameter_integers, .integers = {ANY_INTEGER, 2}},
+                       NUMBERS),
+  },
+  {.name = TEXT("SCAN:STOP")},
+  {.name = TEXT("SCAN:TABLe"), .parameters = LIST(posline_Parameter, BINARY)},
+  {.name = TEXT("SCAN:POINts"), .parameters = LIST(posline_Parameter, NUMBERS)},
+  {.name = TEXT("SCAN:NAME"), .parameters = LIST(posline_Parameter, {.kind = posline_Parameter_text, .text = 20})},
+};
+
+static posline_Tree tree;
+
+static posline_CommandList parsed(posline_Bytes line) {
+  posline_CommandListOrLineError result = posline_parse(&tree, line);
+  EXPECT(result.kind == posline_CommandListOrLineError_ok);
+  return result.ok;
+}
+
+static posline_LineList written(const posline_Command *commands, size_t count, int64_t limit) {
+  posline_LineListOrBatchError result = posline_write(&tree, (posline_CommandSlice){commands, count}, limit);
+  EXPECT(result.kind == posline_LineListOrBatchError_ok);
+  return result.ok;
+}
+
+static void test_every_kind_of_value(void) {
+  posline_CommandList commands = parsed(BYTES("slot7:everything -4, 9um, ON, step, 'µ', #13\0\n;, (1, 2), (.5)\r\n"));
+  EXPECT(commands.size == 1);
+
+  posline_Command command = commands.data[0];
+  EXPECT(HOLDS(command.name, "SLOT#:EVERything") && command.numbers.size == 1 && command.numbers.data[0] == 7);
+  EXPECT(command.values.size == 8);
+
+  const posline_Value *values = command.values.data;
+  EXPECT(values[0].kind == posline_Value_integer && values[0].integer == -4);
+  EXPECT(values[1].kind == posline_Value_number && values[1].number == 0.009);
+  EXPECT(values[2].kind == posline_Value_boolean && values[2].boolean);
+  EXPECT(values[3].kind == posline_Value_choice && HOLDS(values[3].choice, "STEPwise"));
+  EXPECT(values[4].kind == posline_Value_text && HOLDS(values[4].text, "µ"));
+  EXPECT(values[5].kind == posline_Value_binary && HOLDS(values[5].binary, "\0\n;"));
+  EXPECT(values[6].kind == posline_Value_integers && values[6].integers.size == 2 && values[6].integers.data[1] == 2);
+  EXPECT(values[7].kind == posline_Value_numbers && values[7].numbers.size == 1 && values[7].numbers.data[0] == 0.5);
+
+  posline_LineList lines = written(commands.data, 1, 80);
+  EXPECT(lines.size == 1 && lines.data[0].command_count == 1);
+  EXPECT(HOLDS(lines.data[0].bytes, "SLOT7:EVER -4,9e-3,1,STEP,\"µ\",#13\0\n;,(1,2),(0.5)\n"));
+  posline_drop_LineList(&lines);
+  posline_drop_CommandList(&commands);
+}
+
+static void test_failures(void) {
+  posline_Declaration clashing[] = {{.name = TEXT("STATus")}, {.name = TEXT("STATe")}};
+  posline_TreeOrTreeError refused = posline_Tree_new((posline_DeclarationSlice){clashing, 2});
+  EXPECT(refused.kind == posline_TreeOrTreeError_failed && refused.failed.declaration == 1);
+  EXPECT(refused.failed.problem == posline_TreeProblem_clashing_keywords);
+
+  posline_CommandListOrLineError commands = posline_parse(&tree, BYTES("SCAN:STOP;NAME '\xff'"));
+  EXPECT(commands.kind == posline_CommandListOrLineError_failed);
+  EXPECT(commands.failed.problem == posline_Problem_bad_text && commands.failed.offset == 15);
+
+  posline_CommandSlice batch = LIST(posline_Command, {.name = TEXT("SCAN:STOP")}, {.name = TEXT("SCAN:GO")});
+  posline_LineListOrBatchError lines = posline_write(&tree, batch, 80);
+  EXPECT(lines.kind == posline_LineListOrBatchError_failed);
+  EXPECT(lines.failed.problem == posline_Problem_unknown_command && lines.failed.command == 1);
+}
+
+static void test_try_survives_a_text_that_is_not_utf8(void) {
+  posline_Value name = {.kind = posline_Value_text, .text = TEXT("\xff")};
+  posline_CommandSlice batch = LIST(posline_Command, {.name = TEXT("SCAN:NAME"), .values = {.data = &name, .size = 1}});
+  EXPECT(posline_TRY(NULL, posline_write(&tree, batch, 80)) != posline_RETURNED);
+}
+
+static void *use_the_tree(void *unused) {
+  for (int i = 0; i < 2000; i++) test_every_kind_of_value();
+  return unused;
+}
+
+static void test_threads_share_a_tree(void) {
+  pthread_t threads[4];
+  for (size_t i = 0; i < COUNT(threads); i++) EXPECT(pthread_create(&threads[i], NULL, use_the_tree, NULL) == 0);
+  for (size_t i = 0; i < COUNT(threads); i++) EXPECT(pthread_join(threads[i], NULL) == 0);
+}
+
+// Expects that a line of `start`, `count` copies of `part` and then `end` is written back as it is.
+static void expect_long_line_reads_back(const char *start, const char *part, size_t count, const char *end) {
+  char *text = malloc(strlen(start) + strlen(part) * count + strlen(end) + 1);
+  EXPECT(text);
+  char *at = stpcpy(text, start);
+  for (size_t i = 0; i < count; i++) at = stpcpy(at, part);
+  posline_Bytes line = {(const uint8_t *)text, stpcpy(at, end) - text};
+
+  posline_IntOrNone size = posline_line_size(line);
+  EXPECT(size.is_some && (size_t)size.value == line.size);
+  posline_CommandList commands = parsed(line);
+  posline_LineList lines = written(commands.data, commands.size, line.size);
+  EXPECT(lines.size == 1 && lines.data[0].bytes.size == line.size);
+  EXPECT(!memcmp(lines.data[0].bytes.data, text, line.size));
+
+  posline_drop_LineList(&lines);
+  posline_drop_CommandList(&commands);
+  free(text);
+}
+
+static void test_large_inputs(void) {
+  expect_long_line_reads_back("SCAN:STOP", ";STOP", 1000000, "\n");
+  expect_long_line_reads_back("SCAN:POIN (0", ",-1.25", 1000000, ")\n");
+  expect_long_line_reads_back("SCAN:TABL #850000000", "\n;'#\"", 10000000, "\n");
+}
+
+int main(void) {
+  posline_TreeOrTreeError made = posline_Tree_new((posline_DeclarationSlice){declarations, COUNT(declarations)});
+  EXPECT(made.kind == posline_TreeOrTreeError_ok);
+  tree = made.ok;
+
+  test_every_kind_of_value();
+  test_failures();
+  test_try_survives_a_text_that_is_not_utf8();
+  test_threads_share_a_tree();
+  test_large_inputs();
+  posline_drop_Tree(&tree);
+}
