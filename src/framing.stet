@@ -8,6 +8,8 @@ const significant = ascii_set("\n\"'#")
 // all arrived. It needs no tree, and finds the end of an invalid line too.
 export fn line_size(received: [u8]) -> Size? {
   claim if result is some(size) { 0 < size <= received.size and received[size - 1] == '\n' }
+  claim never panics
+  claim terminates
 
   var at = 0
   while at < received.size {

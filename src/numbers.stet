@@ -65,13 +65,11 @@ fn after_sign(text: [u8], at: Size) -> Size {
 
 // Returns the fewest digits that read back as `x`, with an exponent only if that's shorter.
 pub fn number_text(x: F64) -> Text {
-  require x.is_finite()
-
   if x == 0.0 {
     return if x.bits() == 0 { "0" } else { "-0" }
   }
 
-  (significand, exponent) = x.decimal_digits() else panic("a finite number has digits")
+  (significand, exponent) = x.decimal_digits() else panic("only finite numbers are written")
   plain = x.without_exponent()
   scientific = "{significand}e{exponent}"
   if scientific.size < plain.size { scientific } else { plain }

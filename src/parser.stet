@@ -9,6 +9,9 @@ import ./values { read_value }
 // Returns all of a line's commands, or fails if any of them is invalid. The line starts at the
 // root, and may end in LF or CR LF.
 export fn parse(tree: Tree, line: [u8]) -> List<Command> fails LineError {
+  claim never panics
+  claim terminates
+
   statements = read_line(line)
   var commands = List<Command>(), branch = List<Word>()
   for statement in statements {

@@ -28,6 +28,8 @@ pub fn read_line(line: [u8]) -> List<Statement> fails LineError {
   var reader = Reader { line, at: 0 }, statements = List<Statement>()
   reader.skip(blanks)
   while not reader.is_at_end() {
+    decreases reader.remaining()
+
     statements.push(reader.statement())
     if not reader.is_at_end() { reader.consume(';') }
     reader.skip(blanks)
@@ -38,6 +40,8 @@ pub fn read_line(line: [u8]) -> List<Statement> fails LineError {
 
 // Reads a statement and any blanks after it.
 fn Reader.statement(edit self) -> Statement fails LineError {
+  claim if succeeds { @remaining() < old @remaining() }
+
   offset = @at
   header = @header()
   is_query = @eat('?')
@@ -47,6 +51,8 @@ fn Reader.statement(edit self) -> Statement fails LineError {
   var arguments = List<Argument>()
   if @at > header_end and not @is_at_end() and @peek() != ';' {
     loop {
+      decreases @remaining()
+
       arguments.push(Argument { offset: @at, token: @token() })
       @skip(blanks)
       if not @eat(',') { break }
@@ -58,6 +64,8 @@ fn Reader.statement(edit self) -> Statement fails LineError {
 }
 
 fn Reader.header(edit self) -> Header fails LineError {
+  claim if succeeds { @remaining() < old @remaining() }
+
   start = @at
   if @eat('*') { return Header { is_rooted: false, words: [@word(start)] } }
 
@@ -83,6 +91,8 @@ fn Reader.word(edit self, start: Size) -> Word fails LineError {
 }
 
 fn Reader.token(edit self) -> Token fails LineError {
+  claim if succeeds { @remaining() < old @remaining() }
+
   match @peek() {
     some('"') => :quoted(@quoted('"'))
     some('\'') => :quoted(@quoted('\''))
@@ -142,6 +152,8 @@ fn Reader.list(edit self) -> List<[u8]> fails LineError {
     @skip(blanks)
   }
 }
+
+spec fn Reader.remaining(self) -> Int { @line.size - @at }
 
 fn Reader.peek(self) -> u8? { @line.get(@at) }
 

@@ -86,7 +86,12 @@ pub fn Tree.path_to(self, command: Command) -> List<Word> fails Problem {
 
   var path = List<Word>(), used = 0
   for keyword in @commands.key_at(position).keywords {
-    number = if keyword.is_numbered { command.numbers[used] } else { none }
+    number = if keyword.is_numbered {
+      command.numbers.get(used) else panic("each # was declared with a range")
+    } else {
+      none
+    }
+
     path.push(Word { spelling: keywords.short_spelling(keyword.spelling), number })
     used += Int(keyword.is_numbered)
   }
