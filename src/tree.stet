@@ -42,15 +42,54 @@ export fn TreeProblem.message(self) -> Str { @wording }
 // `declaration` is the position of the first one that's at fault, from 0.
 pub data TreeError { problem: TreeProblem, declaration: Size }
 
+// The keywords that can follow each path from the root.
+type Branches = Map<List<Keyword>, List<Keyword>>
+
 // It never changes once it's made, so threads can share one.
 pub type Tree {
   // In the order that they were declared.
-  commands: Map<Name, Declaration>,
-  // The keywords that can follow each path from the root.
-  branches: Map<List<Keyword>, List<Keyword>>,
+  pub readonly commands: Map<Name, Declaration>,
+  branches: Branches,
+}
+  claim every name, _ in @commands { leads_to(@branches, name.keywords) }
+  claim every _, branch in @branches { has_no_clash(branch) }
+  claim every _, declaration in @commands {
+    every parameter in declaration.parameters { is_unambiguous(parameter) }
+  }
+
+// Whether each keyword of `path` is in the branch that the ones before it lead to.
+spec fn leads_to(branches: Branches, path: [Keyword]) -> Bool {
+  every depth in 0..path.size {
+    branches.get(path[..depth]) is some(branch) and branch.has(path[depth])
+  }
+}
+
+spec fn has_no_clash(branch: [Keyword]) -> Bool {
+  every a in branch {
+    every b in branch { a == b or not keywords.clash(a.spelling, b.spelling) }
+  }
+}
+
+// Whether no word can mean two of a parameter's choices.
+spec fn is_unambiguous(parameter: Parameter) -> Bool {
+  if parameter is :choice(choices) {
+    every later in 0..choices.size {
+      every earlier in 0..later { not keywords.clash(choices[earlier], choices[later]) }
+    }
+  } else {
+    true
+  }
 }
 
 export fn Tree.new(declarations: [Declaration]) -> Tree fails TreeError {
+  // The tree holds just these declarations, in order, each under its own name.
+  claim if succeeds {
+    result.commands.size == declarations.size and every index in 0..declarations.size {
+      identical(result.commands.value_at(index), declarations[index])
+        and Name.read(declarations[index].name) == result.commands.key_at(index)
+    }
+  }
+
   var tree = Tree { commands: Map(), branches: Map() }
   for index, declaration in declarations {
     tree.declare(declaration) catch problem { fail TreeError { problem, declaration: index } }
@@ -65,8 +104,25 @@ export fn Tree.position(self, name: Str) -> Int? { @commands.position(try Name.r
 // Returns the declaration that a path of typed words leads to. Their numbers aren't checked
 // against its ranges.
 pub fn Tree.find(self, path: [Word], is_query: Bool) -> read Declaration fails Problem {
+  claim if succeeds {
+    any name, declaration in @commands {
+      name.is_typed_as(path, is_query) and identical(result, declaration)
+    }
+  }
+
+  // Every spelling of a declared name finds that declaration, so none can mean two of them.
+  claim every name, declaration in @commands {
+    if name.is_typed_as(path, is_query) { succeeds and identical(result, declaration) }
+  }
+
   var found = List<Keyword>()
-  for word in path {
+  for depth, word in path {
+    invariant found.size == depth
+    invariant Name { keywords: found, is_query }.is_typed_as(path[..depth], is_query)
+    invariant every name, _ in @commands {
+      if name.is_typed_as(path, is_query) { found == name.keywords[..depth] }
+    }
+
     branch = @branches.get(found) else fail :unknown_command
     keyword = branch.first_where(each => keywords.answers_to(each.spelling, word.spelling))
       else fail :unknown_command
@@ -105,14 +161,36 @@ fn Tree.declare(edit self, declaration: Declaration) fails TreeProblem {
   check_numbers(name, declaration.numbers)
   for parameter in declaration.parameters { check_parameter(parameter) }
 
-  for depth, keyword in name.keywords {
-    add_keyword(edit @branches.get_or_insert(copy name.keywords[..depth], []), keyword)
-  }
-
+  add_path(edit @branches, name.keywords)
   @commands[name] = declaration
 }
 
+fn add_path(edit branches: Branches, path: [Keyword]) fails TreeProblem {
+  proved require every _, branch in branches { has_no_clash(branch) }
+  claim every _, branch in branches { has_no_clash(branch) }
+  claim if succeeds { leads_to(branches, path) }
+  claim keeps_keywords(old branches, branches)
+
+  for depth, keyword in path {
+    invariant every _, branch in branches { has_no_clash(branch) }
+    invariant leads_to(branches, path[..depth])
+    invariant keeps_keywords(old branches, branches)
+
+    add_keyword(edit branches.get_or_insert(copy path[..depth], []), keyword)
+  }
+}
+
+spec fn keeps_keywords(before: Branches, after: Branches) -> Bool {
+  every path, branch in before {
+    after.get(path) is some(grown) and every keyword in branch { grown.has(keyword) }
+  }
+}
+
 fn add_keyword(edit branch: List<Keyword>, keyword: Keyword) fails TreeProblem {
+  claim if has_no_clash(old branch) { has_no_clash(branch) }
+  claim if succeeds { branch.has(keyword) }
+  claim every kept in old branch { branch.has(kept) }
+
   if branch.has(keyword) { return }
   if branch.any(other => keywords.clash(other.spelling, keyword.spelling)) {
     fail :clashing_keywords
@@ -127,6 +205,8 @@ fn check_numbers(name: Name, ranges: [IntRange]) fails TreeProblem {
 }
 
 fn check_parameter(parameter: Parameter) fails TreeProblem {
+  claim if succeeds { is_unambiguous(parameter) }
+
   match parameter {
     :integer(range) => check_range(range)
     :integers(list) => check_range(list.item)
