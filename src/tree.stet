@@ -4,7 +4,7 @@ import ./commands { Command }
 import ./keywords
 import ./names { Keyword, Name }
 import ./numbers { is_unit_name }
-import ./parameters { IntRange, Parameter, Quantity }
+import ./parameters { IntRange, Parameter, Quantity, permits }
 import ./problems { Problem }
 
 pub data Declaration {
@@ -13,6 +13,15 @@ pub data Declaration {
   // The range of each `#` in the name, in order.
   numbers: List<IntRange> = [],
   parameters: List<Parameter> = [],
+}
+
+// What the daemon may rely on in a command of this kind.
+pub spec fn Declaration.allows(self, command: Command) -> Bool {
+  command.name == @name
+    and command.numbers.size == @numbers.size
+    and command.values.size == @parameters.size
+    and every i in 0..@numbers.size { @numbers[i].min <= command.numbers[i] <= @numbers[i].max }
+    and every i in 0..@parameters.size { permits(@parameters[i], command.values[i]) }
 }
 
 // Fails unless a command of this kind can have these keyword numbers, and this many values.
