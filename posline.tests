@@ -154,7 +154,7 @@ fn Request.command(self) -> Command {
     }
     :name(marks, text) => scan_setting(
       "NAME",
-      :text((awkward_text(marks) + text).split_in(ascii_set("\n\r\0")).join("")),
+      :text((awkward_text(marks) + text).split_in(ascii_set("\n\r\0")).join("").into_bytes()),
     )
     :upload(bytes, marks) => scan_setting("TABLe", :binary(concat([bytes, awkward_text(marks)])))
     :points(distances) => scan_setting("POINts", :numbers(distances.map(each => F64(each) / 1e6)))

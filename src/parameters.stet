@@ -35,7 +35,9 @@ pub type Value =
   | boolean(Bool)
   // The keyword as it was declared.
   | choice(Text)
-  | text(Text)
+  // UTF-8. It's held as bytes so that a bad one from C is refused, where a Text would abort the
+  // call.
+  | text(List<u8>)
   | binary(List<u8>)
   | integers(List<Int>)
   | numbers(List<F64>)
@@ -61,7 +63,7 @@ pub fn Parameter.check(self, value: Value) fails Problem {
     (:choice(choices), :choice(chosen)) => if not choices.has(chosen) { fail :unknown_choice }
     (:text(max_size), :text(text)) => {
       if text.size > max_size { fail :too_large }
-      if text.find_in(not_in_text) is not none { fail :bad_text }
+      if text.utf8() is none or text.find_in(not_in_text) is not none { fail :bad_text }
     }
     (:binary(max_size), :binary(bytes)) => {
       if bytes.size > max_size or bytes.size > max_binary_size { fail :too_large }
@@ -87,7 +89,8 @@ pub spec fn permits(parameter: Parameter, value: Value) -> Bool {
     :choice(choices) => value is :choice(chosen) and choices.has(chosen)
     :text(max_size) => value is :text(text)
       and text.size <= max_size
-      and every byte in text.bytes { byte != '\n' and byte != '\r' and byte != 0 }
+      and text.utf8() is not none
+      and every byte in text { byte != '\n' and byte != '\r' and byte != 0 }
     :binary(max_size) => value is :binary(bytes) and bytes.size <= min(Int(max_size), 999_999_999)
     :integers(list) => value is :integers(items)
       and items.size <= list.max_count

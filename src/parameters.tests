@@ -17,9 +17,10 @@ test problem_with {
   :boolean, :boolean(false)                  => none
   :choice(["ABSolute"]), :choice("ABSolute") => none
   :choice(["ABSolute"]), :choice("ABS")      => :unknown_choice
-  :text(2), :text("é")                       => none
-  :text(2), :text("éa")                      => :too_large
-  :text(2), :text("\n")                      => :bad_text
+  :text(2), :text("é".bytes)                 => none
+  :text(2), :text("éa".bytes)                => :too_large
+  :text(2), :text("\n".bytes)                => :bad_text
+  :text(2), :text([0xb5])                    => :bad_text
   :binary(2), :binary([0, 10])               => none
   :binary(2), :binary([0, 0, 0])             => :too_large
 }

@@ -29,7 +29,7 @@ test "each value has its declared type" {
   line = "SCAN step,20;SCAN:NAME 'Fe K-edge; 5 µm';TABL #14a;\n\0;AXES (1,3);POIN (-1,250um)"
   expect parse(stage_tree(), line) == [
     Command { name: "SCAN", values: [:choice("STEPwise"), :integer(20)] },
-    scan_setting("NAME", :text("Fe K-edge; 5 µm")),
+    scan_setting("NAME", :text("Fe K-edge; 5 µm".bytes)),
     scan_setting("TABLe", :binary(['a', ';', '\n', 0])),
     scan_setting("AXES", :integers([1, 3])),
     scan_setting("POINts", :numbers([-1.0, 0.25])),

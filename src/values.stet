@@ -13,7 +13,7 @@ pub fn read_value(token: Token, parameter: Parameter) -> Value fails Problem {
     (:number(quantity), :bare(text)) => :number(read_number(text, quantity.units))
     (:boolean, :bare(word)) => :boolean(read_boolean(word))
     (:choice(choices), :bare(word)) => :choice(read_choice(word, choices))
-    (:text(_), :quoted(bytes)) => :text(bytes.utf8() else fail :bad_text)
+    (:text(_), :quoted(bytes)) => :text(bytes)
     (:binary(_), :block(bytes)) => :binary(bytes)
     (:integers(_), :list(items)) => :integers(items.map(item => read_integer(item)))
     (:numbers(list), :list(items)) =>
@@ -54,9 +54,14 @@ pub fn write_value(edit out: List<u8>, value: Value) {
 }
 
 // Uses whichever quote has to be doubled less often.
-fn quoted(text: Str) -> Text {
-  quote = if text.count("'") < text.count("\"") { "'" } else { "\"" }
-  quote + text.replace(quote, quote + quote) + quote
+fn quoted(text: [u8]) -> List<u8> {
+  quote = if text.count(byte => byte == '\'') < text.count(byte => byte == '"') {
+    "'"
+  } else {
+    "\""
+  }
+
+  concat([quote, text.replace(quote, quote + quote), quote])
 }
 
 fn listed(items: [Text]) -> Text { "(" + items.join(",") + ")" }

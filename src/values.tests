@@ -10,10 +10,10 @@ test written {
   :boolean(true)                => "1"
   :boolean(false)               => "0"
   :choice("STEPwise")           => "STEP"
-  :text("")                     => `""`
-  :text("it's")                 => `"it's"`
-  :text(`a "b"`)                => `'a "b"'`
-  :text(`'"`)                   => `"'"""`
+  :text("".bytes)               => `""`
+  :text("it's".bytes)           => `"it's"`
+  :text(`a "b"`.bytes)          => `'a "b"'`
+  :text(`'"`.bytes)             => `"'"""`
   :binary([])                   => "#10"
   :binary(List.filled(10, 'x')) => "#210xxxxxxxxxx"
   :integers([])                 => "()"

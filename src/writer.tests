@@ -59,7 +59,7 @@ test refusal {
   position(1, 51.0)                                  => :out_of_range
   velocity(1, F64.nan())                             => :out_of_range
   scan_setting("NAME", :integer(1))                  => :wrong_type
-  scan_setting("NAME", :text("a\n*RST"))             => :bad_text
+  scan_setting("NAME", :text("a\n*RST".bytes))       => :bad_text
   scan_setting("TABLe", :binary(List.filled(80, 0))) => :over_line_limit
 }
 

@@ -95,10 +95,11 @@ static void test_failures(void) {
   EXPECT(lines.failed.problem == posline_Problem_unknown_command && lines.failed.command == 1);
 }
 
-static void test_try_survives_a_text_that_is_not_utf8(void) {
-  posline_Value name = {.kind = posline_Value_text, .text = TEXT("\xff")};
+static void test_a_text_that_is_not_utf8_is_refused(void) {
+  posline_Value name = {.kind = posline_Value_text, .text = LIST(uint8_t, 0xff)};
   posline_CommandSlice batch = LIST(posline_Command, {.name = TEXT("SCAN:NAME"), .values = {.data = &name, .size = 1}});
-  EXPECT(posline_TRY(NULL, posline_write(&tree, batch, 80)) != posline_RETURNED);
+  posline_LineListOrBatchError lines = posline_write(&tree, batch, 80);
+  EXPECT(lines.kind == posline_LineListOrBatchError_failed && lines.failed.problem == posline_Problem_bad_text);
 }
 
 static void *use_the_tree(void *unused) {
@@ -145,7 +146,7 @@ int main(void) {
 
   test_every_kind_of_value();
   test_failures();
-  test_try_survives_a_text_that_is_not_utf8();
+  test_a_text_that_is_not_utf8_is_refused();
   test_threads_share_a_tree();
   test_large_inputs();
   posline_drop_Tree(&tree);
