@@ -1,9 +1,75 @@
-// Reads and writes lines of instrument commands, such as `AXIS2:POS 1.5mm;VEL 3`.
+// Reads and writes lines of instrument commands, such as `AXIS2:POS 1.5mm;VEL 3`. A caller makes a
+// Tree with `Tree.new`, finds each line with `line_size`, and then uses the two functions here.
 
 // Lines come from a socket, and a panic would take the daemon down with it.
 must only panic explicitly
 
-import ./src/framing
-import ./src/parser
-import ./src/tree
-import ./src/writer
+import ./src/branch { Word, branch_after }
+import ./src/commands { Command }
+import ./src/framing { line_size }
+import ./src/parser { implied_path, inherited, is_meant, read_command }
+import ./src/problems { BatchError, LineError }
+import ./src/syntax { read_line }
+import ./src/tree { Tree }
+import ./src/writer { Line, pack }
+
+// Returns all of a line's commands, or fails if any of them is invalid. The line starts at the
+// root, and may end in LF or CR LF.
+export fn parse(tree: Tree, line: [u8]) -> List<Command> fails LineError {
+  // Each statement gives one valid command, which is the one that its implied path names.
+  claim if succeeds {
+    read_line(line) returns typed and result.size == typed.size and every index in 0..typed.size {
+      is_meant(tree, implied_path(typed, index), typed[index].is_query, result[index])
+    }
+  }
+
+  claim never panics
+  claim terminates
+
+  statements = read_line(line)
+  var commands = List<Command>(), branch = List<Word>()
+  for index, statement in statements {
+    invariant commands.size == index and branch == inherited(statements, index)
+    invariant every done in 0..index {
+      is_meant(tree, implied_path(statements, done), statements[done].is_query, commands[done])
+    }
+
+    path = statement.header.path_from(branch)
+    commands.push(read_command(tree, path, statement))
+    branch = branch_after(branch, path)
+  }
+
+  commands
+}
+
+// Packs the commands, in order, into as few lines as it can, each of at most `limit` bytes with its
+// newline. If any command is invalid or doesn't fit, no line is returned.
+export fn write(tree: Tree, commands: [Command], limit: Int) -> List<Line> fails BatchError {
+  claim if succeeds {
+    every line in result { line.bytes.size <= limit }
+  }
+
+  claim if succeeds { reads_back(tree, result, commands) }
+
+  lines = pack(tree, commands, limit)
+
+  // A slip here would move a motor to the wrong place, so nothing leaves without being read back.
+  if not reads_back(tree, lines, commands) { panic("written lines read back as their commands") }
+  lines
+}
+
+// Whether a receiver would find each line's end, and get `commands` by parsing each one alone.
+fn reads_back(tree: Tree, lines: [Line], commands: [Command]) -> Bool {
+  var done = 0
+  for line in lines {
+    found = parse(tree, line.bytes) catch _ { return false }
+    if line_size(line.bytes) != line.bytes.size or found.size != line.command_count { return false }
+    if found.size > commands.size - done or found != commands[done..done + found.size] {
+      return false
+    }
+
+    done += found.size
+  }
+
+  done == commands.size
+}

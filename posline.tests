@@ -1,13 +1,8 @@
 // The rules of NOTES.md, tried on generated trees, lines and batches.
 import random
-import ./src/commands { Command }
-import ./src/framing { line_size }
 import ./src/parameters { IntRange }
-import ./src/parser { parse }
-import ./src/problems { BatchError }
 import ./src/stage { position, scan_setting, stage_tree, velocity }
-import ./src/tree { Declaration, Tree, TreeError }
-import ./src/writer { write }
+import ./src/tree { Declaration, TreeError }
 
 // The model knows each keyword's spellings from this table, and calls none of the library's code.
 table Key | declared: Str | short: Str | long: Str  | is_numbered: Bool {
@@ -256,4 +251,20 @@ test "a damaged line is refused, or else can be written back" (seed: u64) {
 
     expect parse(tree, one_line(tree, commands)) == commands
   }
+}
+
+fn are_read_as_the_specs_line(texts: [Str], counts: [Size]) -> Bool {
+  lines =
+    List.filled_by(texts.size, i => Line { bytes: copy texts[i].bytes, command_count: counts[i] })
+  reads_back(stage_tree(), lines, [position(2, 1.5), velocity(2, 3.0)])
+}
+
+test are_read_as_the_specs_line {
+  ["AXIS2:POS 1.5\n", "AXIS2:VEL 3\n"], [1, 1] => true
+  ["AXIS2:POS 1.5\n", "VEL 3\n"], [1, 1]       => false
+  ["AXIS2:VEL 3\n", "AXIS2:POS 1.5\n"], [1, 1] => false
+  ["AXIS2:POS 1.5\n"], [1]                     => false
+  ["AXIS2:POS 1.5;VEL 3"], [2]                 => false
+  ["AXIS2:POS 1.5;VEL 3\n"], [1]               => false
+  ["AXIS2:POS 1.5;VEL 3;VEL 3\n"], [3]         => false
 }

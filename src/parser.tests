@@ -1,3 +1,4 @@
+import ../posline { parse }
 import ./problems { Problem }
 import ./stage { position, scan_setting, stage_tree, velocity }
 

@@ -1,7 +1,6 @@
+// Turns a batch of commands into lines.
 import ./branch { Header, Word, branch_after }
 import ./commands { Command }
-import ./framing { line_size }
-import ./parser { parse }
 import ./problems { BatchError }
 import ./tree { Tree }
 import ./values { write_value }
@@ -13,23 +12,9 @@ pub data Line {
   command_count: Size,
 }
 
-// Packs the commands, in order, into as few lines as it can, each of at most `limit` bytes with its
-// newline. If any command is invalid or doesn't fit, no line is returned.
-export fn write(tree: Tree, commands: [Command], limit: Int) -> List<Line> fails BatchError {
-  claim if succeeds {
-    every line in result { line.bytes.size <= limit }
-  }
-
-  claim if succeeds { reads_back(tree, result, commands) }
-
-  lines = pack(tree, commands, limit)
-
-  // A slip here would move a motor to the wrong place, so nothing leaves without being read back.
-  if not reads_back(tree, lines, commands) { panic("written lines read back as their commands") }
-  lines
-}
-
-fn pack(tree: Tree, commands: [Command], limit: Int) -> List<Line> fails BatchError {
+// Fills each line before it starts the next. That gives the fewest lines, since taking a command
+// off the front of a line never makes the line longer.
+pub fn pack(tree: Tree, commands: [Command], limit: Int) -> List<Line> fails BatchError {
   var lines = List<Line>(), branch = List<Word>()
   for index, command in commands {
     path = tree.path_to(command) catch problem { fail BatchError { problem, command: index } }
@@ -74,20 +59,4 @@ fn statement(header: Header, command: Command) -> List<u8> {
 
   out.push('\n')
   out
-}
-
-// Whether a receiver would find each line's end, and get `commands` by parsing each one alone.
-fn reads_back(tree: Tree, lines: [Line], commands: [Command]) -> Bool {
-  var done = 0
-  for line in lines {
-    found = parse(tree, line.bytes) catch _ { return false }
-    if line_size(line.bytes) != line.bytes.size or found.size != line.command_count { return false }
-    if found.size > commands.size - done or found != commands[done..done + found.size] {
-      return false
-    }
-
-    done += found.size
-  }
-
-  done == commands.size
 }
