@@ -23,3 +23,25 @@ apart from the first two choices here.
 5. Written lines read back as the same commands in the same order, and each line stands alone.
 6. No written line is longer than the limit.
 7. No bytes from a socket can crash the daemon, and the bytes inside a binary value are only data.
+
+## Other rules
+- Two different keywords clash if they're in the same branch and share a spelling, long or short.
+  So do two choices of one parameter.
+- A keyword is a capital, then capitals, digits or `_`, and then small letters or `_`. In a command's
+  name, its short spelling can't end in a digit, so `I0` is declared as `I#` with the range 0 to 0.
+- Only the short and the long spelling are accepted, so `POSI` isn't.
+- Every declared parameter has to be given.
+- A blank line has no commands. A last semicolon is ignored, but `;;` is refused.
+- Spaces, tabs and CR are blanks, so a line ends in LF or CR LF, and never in CR alone.
+- An integer has no point, exponent or unit. There's no hexadecimal, `MIN`, `MAX`, NaN or infinity.
+- A number becomes the nearest double, after its unit is applied, so one that's too small becomes 0.
+- A unit is a power of ten of the plain number. Its name has letters, `%`, `/` or characters outside
+  ASCII, and after the first of those also digits and `^`. It can't start like an exponent, as `e3` does.
+- A text is UTF-8 with no LF, CR or zero byte. Its limit counts bytes.
+- A binary value has at most 999,999,999 bytes. The form with no size, `#0`, is refused.
+- Outside quotes, a binary value's size is believed even in an invalid line, so a wrong size moves
+  the line's end. A newline ends an unclosed quote, even if it was meant to be in a later binary value.
+- If a line has several faults, one in its syntax is reported before the first of the others.
+- `write` uses short spellings and no units, and keeps every bit of a number. It never splits a
+  command, and returns no lines if any command is invalid or too long for a line.
+- A batch that takes several lines isn't all-or-nothing at the receiver. Each of its lines is.
