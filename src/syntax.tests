@@ -71,3 +71,17 @@ test "a keyword's number can't overflow" {
     offset: 2,
   }
 }
+
+test "a word holds letters, digits and underscores, and its last digits are a decimal number" {
+  expect read_line("AXIS10:two_theta_:I0_GAIN09223372036854775807")[0].header.words == [
+    Word { spelling: "AXIS", number: 10 },
+    Word { spelling: "two_theta_" },
+    Word { spelling: "I0_GAIN", number: Int.max_value() },
+  ]
+}
+
+test "a binary value's size has from one to nine digits" {
+  width = each(1..=9)
+  expect tokens_of("A #{width}{3.zero_pad(width)}a\nb") == [:block("a\nb")]
+  expect block_prefix("#{width}{"9".repeat(width)}") == (2 + width, 10.pow(width) - 1)
+}

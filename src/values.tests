@@ -7,6 +7,7 @@ fn written(value: Value) -> Text {
 test written {
   :integer(-12)                 => "-12"
   :number(1.5)                  => "1.5"
+  :number(-0.0)                 => "-0"
   :boolean(true)                => "1"
   :boolean(false)               => "0"
   :choice("STEPwise")           => "STEP"
@@ -19,4 +20,5 @@ test written {
   :integers([])                 => "()"
   :integers([1, -2])            => "(1,-2)"
   :numbers([0.5, 1e9])          => "(0.5,1e9)"
+  :numbers([-0.0, 0.0])         => "(-0,0)"
 }

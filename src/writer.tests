@@ -1,4 +1,5 @@
 import ../posline { parse, write }
+import ./framing { line_size }
 import ./problems { Problem }
 import ./stage { position, scan_setting, stage_tree, velocity }
 
@@ -40,6 +41,13 @@ test "each line says how many commands it holds" {
 test "a binary value may end in a newline" {
   upload = scan_setting("TABLe", :binary(['\n']))
   expect written([upload, upload], 80) == ["SCAN:TABL #11\n;TABL #11\n\n"]
+}
+
+test "a binary value reads back on both sides of each step in its size's digits" {
+  size = 10.pow(each(1..=6)) - each(0, 1)
+  upload = scan_setting("TABLe", :binary(List.filled(size, '\n')))
+  [line] = write(stage_tree(), [upload], size + 30) else panic("one line")
+  expect line_size(line.bytes) == line.bytes.size and parse(stage_tree(), line.bytes) == [upload]
 }
 
 fn refusal(command: Command) -> Problem? {
