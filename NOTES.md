@@ -12,6 +12,10 @@ apart from the first two choices here.
 - **Is a keyword that isn't in the inherited branch tried from the root?** No. `AXIS1:POS 1;AXIS2:POS 2`
   is refused, and has to be written with `;:AXIS2`.
 - **Does the line limit count the newline?** Yes, so it can be the size of the receiver's buffer.
+- **May a malformed line cost the sender its connection?** Yes, if it has a `#` before a digit. After
+  an unclosed quote or a wrong size, nothing says where a binary value ends, and a guess could break
+  rule 7. A slip that leaves the line well formed can't be seen: `NAME "a;TABL #215"` holds a text,
+  even if its last quote was meant as the first byte of a binary value.
 
 ## Rules that must always hold
 1. If any command in my line is invalid, none of the line is run.
@@ -39,8 +43,8 @@ apart from the first two choices here.
   ASCII, and after the first of those also digits and `^`. It can't start like an exponent, as `e3` does.
 - A text is UTF-8 with no LF, CR or zero byte. Its limit counts bytes.
 - A binary value has at most 999,999,999 bytes. The form with no size, `#0`, is refused.
-- Outside quotes, a binary value's size is believed even in an invalid line, so a wrong size moves
-  the line's end. A newline ends an unclosed quote, even if it was meant to be in a later binary value.
+- Outside quotes, a binary value's size is believed even in an invalid line. A newline ends an
+  unclosed quote.
 - If a line has several faults, one in its syntax is reported before the first of the others.
 - `write` uses short spellings and no units, and keeps every bit of a number. It never splits a
   command, and returns no lines if any command is invalid or too long for a line.

@@ -57,6 +57,10 @@ int main(void) {
 | `posline_write` | Returns the lines for a batch, or a problem and the command at fault. |
 | `posline_Problem_message`, `posline_TreeProblem_message` | Put a problem into words. |
 
+**Close the connection if `posline_parse` fails with `posline_Problem_line_end_unknown`,** as stage.c
+does. That line is malformed and has a `#` before a digit, as in `SCAN:NAME "a;TABL #214`, so what
+follows may be the rest of a binary value, and mustn't be run. After any other problem, read on.
+
 Free each `ok` with its `posline_drop_` function. Failures own nothing, and no text ends in a zero
 byte. The process aborts if memory runs out, or if a name, a unit or a choice that C passes isn't
 UTF-8, unless the call is inside `posline_TRY`. Parsing can take over 100 times a line's size in memory,

@@ -6,7 +6,7 @@ must only panic explicitly
 
 import ./src/branch { Word, branch_after }
 import ./src/commands { Command }
-import ./src/framing { line_size }
+import ./src/framing { line_size, may_hold_binary }
 import ./src/parser { implied_path, inherited, is_meant, read_command }
 import ./src/problems { BatchError, LineError }
 import ./src/syntax { read_line }
@@ -14,7 +14,8 @@ import ./src/tree { Tree }
 import ./src/writer { Line, pack }
 
 // Returns all of a line's commands, or fails if any of them is invalid. The line starts at the
-// root, and may end in LF or CR LF.
+// root, and may end in LF or CR LF. After the problem `line_end_unknown`, read nothing more from
+// the stream, since what follows may be the rest of a binary value.
 export fn parse(tree: Tree, line: [u8]) -> List<Command> fails LineError {
   // Each statement gives one valid command, which is the one that its implied path names.
   claim if succeeds {
@@ -26,7 +27,14 @@ export fn parse(tree: Tree, line: [u8]) -> List<Command> fails LineError {
   claim never panics
   claim terminates
 
-  statements = read_line(line)
+  statements = read_line(line) catch error {
+    fail if may_hold_binary(line) {
+      LineError { ..error, problem: :line_end_unknown }
+    } else {
+      error
+    }
+  }
+
   var commands = List<Command>(), branch = List<Word>()
   for index, statement in statements {
     invariant commands.size == index and branch == inherited(statements, index)

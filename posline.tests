@@ -253,6 +253,37 @@ test "a damaged line is refused, or else can be written back" (seed: u64) {
   }
 }
 
+// Returns the commands that a daemon runs when it receives `stream`.
+fn commands_run(tree: Tree, stream: [u8]) -> List<Command> {
+  var run = List<Command>(), at = 0
+  while line_size(stream[at..]) is some(size) {
+    commands = parse(tree, stream[at..at + size]) catch error {
+      if error.problem == :line_end_unknown { break }
+      []
+    }
+
+    run.append(commands)
+    at += size
+  }
+
+  run
+}
+
+test "no slip earlier in its line gets a binary value's bytes run" {
+  tree = stage_tree()
+  gap = each("", " ")
+  slips: List<Text> = ["", "'", "\"", "(", ",", ";", "#", "#1", "#19", "#21", "\n", "9".repeat(20)]
+  for start in ["", "x", "'x", "\"x", "\"x'x"] {
+    data = "{start}\nAXIS1:POS 40\n"
+    for first in slips {
+      for second in slips {
+        stream = "SCAN:NAME{gap}{first}a{second};TABL #2{data.size}{data}\n"
+        expect not commands_run(tree, stream).has(position(1, 40.0))
+      }
+    }
+  }
+}
+
 fn are_read_as_the_specs_line(texts: [Str], counts: [Size]) -> Bool {
   lines =
     List.filled_by(texts.size, i => Line { bytes: copy texts[i].bytes, command_count: counts[i] })

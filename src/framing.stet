@@ -5,7 +5,8 @@ import ./syntax { block_prefix }
 const significant = ascii_set("\n\"'#")
 
 // Returns the size of the first line in `received`, with its newline, or none if that line hasn't
-// all arrived. It needs no tree, and finds the end of an invalid line too.
+// all arrived. It needs no tree, and finds the end of an invalid line too, unless `parse` then
+// fails with `line_end_unknown`.
 export fn line_size(received: [u8]) -> Size? {
   claim if result is some(size) { 0 < size <= received.size and received[size - 1] == '\n' }
   claim never panics
@@ -19,6 +20,12 @@ export fn line_size(received: [u8]) -> Size? {
   }
 
   none
+}
+
+// Whether a binary value could start anywhere in `line`, even between quotes. If such a line is
+// malformed, its quotes or its sizes may be wrong, and so may the end that `line_size` found.
+pub fn may_hold_binary(line: [u8]) -> Bool {
+  any at in 1..line.size { line[at - 1] == '#' and line[at].is_digit() }
 }
 
 // This may be more than has arrived. A `#` that starts no binary value is just one byte.

@@ -48,34 +48,40 @@ fn refusal(line: [u8]) -> (Problem, Size)? {
 }
 
 test refusal {
-  "AXIS1:POSI 1"            => (:unknown_command, 0)
-  "AXIS1"                   => (:unknown_command, 0)
-  "AXIS1:VEL?"              => (:unknown_command, 0)
-  "STOP:STOP"               => (:unknown_command, 0)
-  "VEL 3"                   => (:unknown_command, 0)
-  "AXIS1:POS 1;AXIS2:POS 2" => (:unknown_command, 12)
-  "AXIS1:LIM1:ENAB 1;STOP"  => (:unknown_command, 18)
-  "AXIS:POS 1"              => (:bad_keyword_number, 0)
-  "AXIS:POS1 1"             => (:bad_keyword_number, 0)
-  "AXIS0:POS 1"             => (:bad_keyword_number, 0)
-  "AXIS5:POS 1"             => (:bad_keyword_number, 0)
-  "AXIS3:POS 1;ROT 90"      => (:bad_keyword_number, 12)
-  "AXIS4:POS 1;ROT 90"      => none
-  "STOP;STOP 1"             => (:wrong_value_count, 5)
-  "AXIS1:POS"               => (:wrong_value_count, 0)
-  "AXIS1:POS 1,5"           => (:wrong_value_count, 0)
-  "AXIS1:POS '1'"           => (:wrong_type, 10)
-  "AXIS1:POS (1)"           => (:wrong_type, 10)
-  "AXIS1:LIM1:ENAB 2"       => (:wrong_type, 16)
-  "SCAN:NAME bare"          => (:wrong_type, 10)
-  "AXIS1:VEL 3;POS 50001um" => (:out_of_range, 16)
-  "SCAN FLY,0"              => (:out_of_range, 9)
-  "SCAN:POIN (1,51)"        => (:out_of_range, 10)
-  "AXIS1:POS 1deg"          => (:unknown_unit, 10)
-  "SCAN STEPW,1"            => (:unknown_choice, 5)
-  "SCAN:NAME 'a\0'"         => (:bad_text, 10)
-  "SCAN:AXES (1,1,1,1,1)"   => (:too_large, 10)
-  "STOP;STOP;'"             => (:bad_syntax, 10)
+  "AXIS1:POSI 1"             => (:unknown_command, 0)
+  "AXIS1"                    => (:unknown_command, 0)
+  "AXIS1:VEL?"               => (:unknown_command, 0)
+  "STOP:STOP"                => (:unknown_command, 0)
+  "VEL 3"                    => (:unknown_command, 0)
+  "AXIS1:POS 1;AXIS2:POS 2"  => (:unknown_command, 12)
+  "AXIS1:LIM1:ENAB 1;STOP"   => (:unknown_command, 18)
+  "AXIS:POS 1"               => (:bad_keyword_number, 0)
+  "AXIS:POS1 1"              => (:bad_keyword_number, 0)
+  "AXIS0:POS 1"              => (:bad_keyword_number, 0)
+  "AXIS5:POS 1"              => (:bad_keyword_number, 0)
+  "AXIS3:POS 1;ROT 90"       => (:bad_keyword_number, 12)
+  "AXIS4:POS 1;ROT 90"       => none
+  "STOP;STOP 1"              => (:wrong_value_count, 5)
+  "AXIS1:POS"                => (:wrong_value_count, 0)
+  "AXIS1:POS 1,5"            => (:wrong_value_count, 0)
+  "AXIS1:POS '1'"            => (:wrong_type, 10)
+  "AXIS1:POS (1)"            => (:wrong_type, 10)
+  "AXIS1:LIM1:ENAB 2"        => (:wrong_type, 16)
+  "SCAN:NAME bare"           => (:wrong_type, 10)
+  "AXIS1:VEL 3;POS 50001um"  => (:out_of_range, 16)
+  "SCAN FLY,0"               => (:out_of_range, 9)
+  "SCAN:POIN (1,51)"         => (:out_of_range, 10)
+  "AXIS1:POS 1deg"           => (:unknown_unit, 10)
+  "SCAN STEPW,1"             => (:unknown_choice, 5)
+  "SCAN:NAME 'a\0'"          => (:bad_text, 10)
+  "SCAN:AXES (1,1,1,1,1)"    => (:too_large, 10)
+  "STOP;STOP;'"              => (:bad_syntax, 10)
+  "AXIS#:STOP"               => (:bad_syntax, 4)
+  "SCAN:NAME '#15'"          => none
+  "SCAN:NAME #11a"           => (:wrong_type, 10)
+  "SCAN:NAME 'a;TABL #214\n" => (:line_end_unknown, 10)
+  "SCAN:TABL #11ab\n"        => (:line_end_unknown, 14)
+  "SCAN:TABL #0"             => (:line_end_unknown, 10)
 }
 
 test "a text has to be UTF-8" {

@@ -11,6 +11,8 @@ pub table Problem    | wording: Str {
   bad_text           | "a text isn't UTF-8, or holds a line break or a zero byte"
   too_large          | "a list, a text or a binary value is too large"
   over_line_limit    | "a command doesn't fit on a line by itself"
+  // The bytes after this line may be the rest of a binary value. Close the connection.
+  line_end_unknown   | "the line is malformed, so the end of its binary value can't be found"
 }
 
 // Returns a phrase to show to whoever sent the command.

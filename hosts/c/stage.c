@@ -87,16 +87,18 @@ static void execute(const posline_Tree *tree, const posline_Command *command) {
   }
 }
 
-static void handle_line(const posline_Tree *tree, posline_Bytes line) {
+// Returns false if the bytes after this line may be part of a binary value, and so mustn't be run.
+static bool handle_line(const posline_Tree *tree, posline_Bytes line) {
   posline_CommandListOrLineError commands = posline_parse(tree, line);
   if (commands.kind == posline_CommandListOrLineError_failed) {
     posline_Str why = posline_Problem_message(commands.failed.problem);
     printf("error at column %lld: %.*s\n", (long long)commands.failed.offset + 1, (int)why.size, why.data);
-    return;
+    return commands.failed.problem != posline_Problem_line_end_unknown;
   }
 
   for (size_t i = 0; i < commands.ok.size; i++) execute(tree, &commands.ok.data[i]);
   posline_drop_CommandList(&commands.ok);
+  return true;
 }
 
 // Handles lines until the peer closes the connection. Returns what went wrong, or NULL.
@@ -117,7 +119,7 @@ static const char *serve(const posline_Tree *tree, int socket) {
     size_t done = 0;
     posline_IntOrNone line;
     while ((line = posline_line_size((posline_Bytes){buffer + done, size - done})).is_some) {
-      handle_line(tree, (posline_Bytes){buffer + done, line.value});
+      if (!handle_line(tree, (posline_Bytes){buffer + done, line.value})) return "the next line can't be found";
       done += line.value;
     }
 
@@ -138,6 +140,7 @@ int main(void) {
   }
 
   const char *problem = serve(&tree.ok, STDIN_FILENO);
+  fflush(stdout);
   if (problem) fprintf(stderr, "closing: %s\n", problem);
   posline_drop_Tree(&tree.ok);
   return problem ? 1 : 0;

@@ -26,5 +26,16 @@ printf 'AXIS2:POS 250um\r\nPOS?\r\naxis2:position?\r\n' |
 { printf 'SCAN:TABL #214\000\nAXIS1:'; sleep 0.1; printf 'POS 9\n;POIN (1,2um)\nAXIS1:POS?\n'; } |
   check "a binary value is only data, even in two pieces" 'loaded 14 bytes\nloaded 2 points\n0\nexit 0'
 
+lost="the line is malformed, so the end of its binary value can't be found\nclosing: the next line can't be found\nexit 1"
+printf 'SCAN:NAME "a;TABL #214\nAXIS1:POS 40\n\nAXIS1:POS?\n' |
+  check "a binary value isn't run after an unclosed quote" "error at column 11: $lost"
+
+printf 'SCAN:TABL #11ab\nAXIS1:POS 40\n\nAXIS1:POS?\n' |
+  check "nor is the rest of one whose size is wrong" "error at column 15: $lost"
+
+printf 'SCAN:NAME "a\nSCAN:TABEL #214\nAXIS1:POS 40\n\nAXIS1:POS?\n' |
+  check "other mistakes keep the connection" \
+    "error at column 11: this isn't the form of a command\nerror at column 1: no such command in this branch\n0\nexit 0"
+
 printf 'AXIS1:POS?' | check "a line that's cut off isn't run" 'closing: the last line was cut off\nexit 1'
 printf '%65536s' '' | check "a line that fills the buffer ends the connection" 'closing: a line is too long\nexit 1'
