@@ -1,6 +1,9 @@
+import random
 import ../posline { parse }
 import ./problems { Problem }
 import ./stage { position, scan_setting, stage_tree, velocity }
+import ./tree { Declaration }
+import ./typist { expect_identical, random_parameter, random_value }
 
 test "the spec's line moves an axis and sets its speed, in any spelling" {
   line = each(
@@ -40,6 +43,18 @@ test "each value has its declared type" {
 test "a boolean is ON, OFF, 1 or 0" {
   (word, meaning) = each(("ON", true), ("on", true), ("1", true), ("Off", false), ("0", false))
   expect parse(stage_tree(), "AXIS1:LIM1:ENAB {word}")[0].values == [:boolean(meaning)]
+}
+
+test "every way to type a value reads as that value" (seed: u64) {
+  var rng = random.new(seed)
+  for _ in 0..20 {
+    parameter = random_parameter(edit rng)
+    tree = Tree.new([Declaration { name: "SET", parameters: [parameter] }])
+    typed = random_value(edit rng, parameter)
+    expect_identical(parse(tree, concat(["SET ", typed.bytes])), [
+      Command { name: "SET", values: [typed.value] },
+    ])
+  }
 }
 
 fn refusal(line: [u8]) -> (Problem, Size)? {
