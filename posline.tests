@@ -1,8 +1,11 @@
 // The rules of NOTES.md, tried on generated trees, lines and batches.
-import random
-import ./src/parameters { IntRange }
+import random { Rng }
+import ./src/parameters { IntRange, Parameter }
 import ./src/stage { position, scan_setting, stage_tree, velocity }
 import ./src/tree { Declaration, TreeError }
+import ./src/typist {
+  blanks, expect_identical, in_any_case, pick, random_parameter, random_value, zeros,
+}
 
 // The model knows each keyword's spellings from this table, and calls none of the library's code.
 table Key | declared: Str | short: Str | long: Str  | is_numbered: Bool {
@@ -12,27 +15,42 @@ table Key | declared: Str | short: Str | long: Str  | is_numbered: Bool {
   status  | "STATus"      | "stat"     | "status"   | false
   state   | "STATe"       | "stat"     | "state"    | false
   stop    | "STOP"        | "stop"     | "stop"     | false
+  gain    | "I0_GAin_#"   | "i0_ga"    | "i0_gain_" | true
 }
 
-type Path = List<Key>
+// Each `#` has the range from the first of these to the last.
+const keyword_numbers = [1, 2, 10, 987_654_321]
 
-fn random_path(edit rng: random.Rng) -> Path {
-  List.filled_by(1 + rng.below(3), _ => Key.all[rng.below(Key.all.size)])
+// A common command has one key, with a star before it.
+data Path { keys: List<Key>, is_common: Bool, is_query: Bool }
+data Entry { path: Path, parameters: List<Parameter> }
+
+fn Path.around(self, words: [Text]) -> Text {
+  "*".repeat(Int(@is_common)) + words.join(":") + "?".repeat(Int(@is_query))
 }
 
-fn declared_name(path: [Key]) -> Text { path.map(key => key.declared).join(":") }
+fn Path.name(self) -> Text { @around(@keys.map(key => copy key.declared)) }
 
-fn tree_of(paths: [Path]) -> Tree {
-  Tree.new(paths.map(path => Declaration {
-    name: declared_name(path),
-    numbers: List.filled(path.count(key => key.is_numbered), IntRange { min: 1, max: 2 }),
+fn random_path(edit rng: Rng) -> Path {
+  keys = List.filled_by(1 + rng.below(3), _ => Key.all[rng.below(Key.all.size)])
+  is_common = keys is [key] and not key.is_numbered and rng.chance(0.5)
+  Path { keys, is_common, is_query: rng.chance(0.3) }
+}
+
+fn tree_of(entries: [Entry]) -> Tree {
+  range = IntRange { min: keyword_numbers[0], max: keyword_numbers[keyword_numbers.size - 1] }
+  Tree.new(entries.map(entry => Declaration {
+    name: entry.path.name(),
+    numbers: List.filled(entry.path.keys.count(key => key.is_numbered), range),
+    parameters: entry.parameters,
   }))
 }
 
 // Two paths clash if, where they first differ, their keywords share a spelling.
-fn paths_clash(a: [Key], b: [Key]) -> Bool {
-  for depth in 0..min(a.size, b.size) {
-    (x, y) = (a[depth], b[depth])
+fn paths_clash(a: Path, b: Path) -> Bool {
+  if a.is_common != b.is_common { return false }
+  for depth in 0..min(a.keys.size, b.keys.size) {
+    (x, y) = (a.keys[depth], b.keys[depth])
     if x != y {
       return [x.short, x.long].any(word => word == y.short or word == y.long)
     }
@@ -41,72 +59,96 @@ fn paths_clash(a: [Key], b: [Key]) -> Bool {
   false
 }
 
-// Returns paths that differ and don't clash, and expects each one that would clash to be refused.
-fn grow_paths(edit rng: random.Rng) -> List<Path> {
-  var paths = List<Path>()
+// Returns entries that differ and don't clash, and expects each of the others to be refused.
+fn grow_entries(edit rng: Rng) -> List<Entry> {
+  var entries = List<Entry>()
   for _ in 0..20 {
     path = random_path(edit rng)
-    if paths.has(path) { continue }
-    if paths.any(earlier => paths_clash(earlier, path)) {
-      expect tree_of(paths + [path]) fails TreeError { problem: :clashing_keywords, .. }
+    entry = Entry {
+      path,
+      parameters: List.filled_by(rng.below(4), _ => random_parameter(edit rng)),
+    }
+
+    if entries.any(earlier => earlier.path == path) {
+      expect tree_of(entries + [entry]) fails TreeError { problem: :declared_twice, .. }
+    } else if entries.any(earlier => paths_clash(earlier.path, path)) {
+      expect tree_of(entries + [entry]) fails TreeError { problem: :clashing_keywords, .. }
     } else {
-      paths.push(path)
+      entries.push(entry)
     }
   }
 
-  paths
+  entries
 }
 
-test "trees and inherited branches agree with a plain model" (seed: u64) {
+test "trees, inherited branches and values agree with a plain model" (seed: u64) {
   var rng = random.new(seed)
-  paths = grow_paths(edit rng)
-  tree = tree_of(paths)
+  entries = grow_entries(edit rng)
+  tree = tree_of(entries)
 
   // The line grows by each header that the model accepts. `branch` is the text that's implied.
-  var line = "", branch = "", expected = List<Command>()
+  var line = List<u8>(), branch = "", expected = List<Command>()
   for _ in 0..40 {
-    path = paths[rng.below(paths.size)]
-    is_rooted = rng.below(4) == 0
-    words = path[rng.below(path.size)..].map(key => random_word(edit rng, key))
-    header = (if is_rooted { ":" } else { "" }) + words.join(":")
-    whole = (if is_rooted { "" } else { branch }) + words.join(":")
+    path = entries[rng.below(entries.size)].path
+    is_rooted = not path.is_common and rng.below(4) == 0
+    words = path.keys[rng.below(path.keys.size)..].map(key => random_word(edit rng, key))
+    relative = Path { ..path, is_query: path.is_query != rng.chance(0.1) }.around(words)
+    header = blanks(edit rng) + ":".repeat(Int(is_rooted)) + in_any_case(edit rng, relative)
+    whole = (if is_rooted or path.is_common { "" } else { branch }) + relative
 
-    command = meaning_of(whole, paths) else {
-      expect parse(tree, line + header) fails
+    (entry, numbers) = meaning_of(whole, entries) else {
+      expect parse(tree, concat([line, header])) fails error
+        and error.problem is :unknown_command | :bad_keyword_number
       continue
     }
 
-    line.add("{header};")
-    branch = whole[..whole.find_last(':').map(at => at + 1) else 0]
-    expected.push(command)
-  }
-
-  expect parse(tree, line) == expected
-  expect write(tree, expected, 30).flat_map(each => parse(tree, each.bytes)) == expected
-}
-
-fn random_word(edit rng: random.Rng, key: Key) -> Text {
-  spelling = if rng.below(2) == 0 { key.short } else { key.long }
-  if key.is_numbered { "{spelling}{1 + rng.below(2)}" } else { spelling }
-}
-
-fn meaning_of(whole: Str, paths: [Path]) -> Command? {
-  words = whole.split(':').list()
-  path = try paths.first_where(path => is_typed_as(path, words))
-  numbers = words.filter_map(word => word.last_bytes(1).to_int())
-  Command { name: declared_name(path), numbers }
-}
-
-fn is_typed_as(path: [Key], words: [Str]) -> Bool {
-  if path.size != words.size { return false }
-  for depth, key in path {
-    endings: List<Str> = if key.is_numbered { ["1", "2"] } else { [""] }
-    if not endings.any(ending => [key.short + ending, key.long + ending].has(words[depth])) {
-      return false
+    typed = entry.parameters.map(parameter => random_value(edit rng, parameter))
+    arguments = typed.map(value => concat([blanks(edit rng), value.bytes, blanks(edit rng)]))
+    line.append(concat([header, " ".repeat(min(typed.size, 1)), arguments.join(","), ";"]))
+    if not path.is_common {
+      branch = whole[..whole.find_last(':').map(at => at + 1) else 0]
     }
+
+    expected.push(Command {
+      name: entry.path.name(),
+      numbers,
+      values: typed.map(each => each.value),
+    })
   }
 
-  true
+  expect_identical(parse(tree, line), expected)
+  expect line_size(line) is none and line_size(concat([line, "\nSTOP\n"])) == line.size + 1
+
+  limit = (expected.map(command => one_line(tree, [command]).size).max() else 0) + rng.below(30)
+  stream = write(tree, expected, limit).flat_map(each => each.bytes)
+  expect_identical(commands_run(tree, stream), expected)
+}
+
+fn random_word(edit rng: Rng, key: Key) -> Text {
+  spelling = pick(edit rng, [key.short, key.long])
+  number = keyword_numbers[rng.below(keyword_numbers.size)]
+  if key.is_numbered { "{spelling}{zeros(edit rng)}{number}" } else { spelling }
+}
+
+// Returns the entry that a whole path names, and the numbers in it.
+fn meaning_of(whole: Str, entries: [Entry]) -> (Entry, List<Int>)? {
+  words = whole.trim_prefix("*").trim_suffix("?").split(':').map(word => {
+    spelling = word.trim_end_chars(ascii_set("0123456789"))
+    (copy spelling, word[spelling.size..].to_int())
+  })
+
+  entry = try entries.first_where(
+    entry => entry.path.is_common == whole.starts_with("*")
+      and entry.path.is_query == whole.ends_with("?")
+      and is_typed_as(entry.path.keys, words)
+  )
+  (entry, words.filter_map(((_, number)) => number))
+}
+
+fn is_typed_as(keys: [Key], words: [(Text, Int?)]) -> Bool {
+  keys.size == words.size and every depth, key in keys {
+    [key.short, key.long].has(words[depth].0) and key.is_numbered == (words[depth].1 is not none)
+  }
 }
 
 type Axis = Int where 1 <= it <= 4
@@ -179,7 +221,8 @@ test "a stream of written lines reads back as its batch" (requests: Requests, ro
     at += size
   }
 
-  expect at == stream.size and received == commands
+  expect at == stream.size
+  expect_identical(received, commands)
   expect lines.size == fewest_lines(tree, commands, limit)
 }
 
@@ -249,7 +292,7 @@ test "a damaged line is refused, or else can be written back" (seed: u64) {
       continue
     }
 
-    expect parse(tree, one_line(tree, commands)) == commands
+    expect_identical(parse(tree, one_line(tree, commands)), commands)
   }
 }
 
