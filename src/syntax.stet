@@ -1,5 +1,6 @@
 // Splits a line into statements, without knowing the tree or the types of the values.
 import ./branch { Header, Word }
+import ./grammar { Phrase, preceded_by }
 import ./parameters { max_binary_size }
 import ./problems { LineError, Problem }
 
@@ -15,6 +16,10 @@ pub type Token =
 pub data Argument { offset: Size, token: Token }
 pub data Statement { offset: Size, header: Header, is_query: Bool, arguments: List<Argument> }
 
+pub spec fn Statement.phrase(self) -> Phrase {
+  Phrase { header: @header, is_query: @is_query, tokens: @arguments.map(each => each.token) }
+}
+
 // CR counts as a blank, so that a line can end in CR LF.
 const blanks = ascii_set(" \t\r")
 const word_bytes = ascii_set_where(c => c is 'A'..='Z' | 'a'..='z' | '0'..='9' | '_')
@@ -25,14 +30,22 @@ type Reader { line: [u8], at: Size } where at <= line.size
 
 // Reads one whole line, which may end in a newline.
 pub fn read_line(line: [u8]) -> List<Statement> fails LineError {
+  claim succeeds == (grammar.phrases(line) is not none)
+  claim if succeeds and grammar.phrases(line) is some((typed, _)) {
+    result.map(each => each.phrase()) == typed
+  }
+
   var reader = Reader { line, at: 0 }, statements = List<Statement>()
-  reader.skip(blanks)
+  reader.skip_blanks()
   while not reader.is_at_end() {
     decreases reader.remaining()
+    invariant grammar.after_blanks(reader.rest()) == reader.rest()
+    invariant grammar.phrases(line)
+      == preceded_by(statements.map(each => each.phrase()), grammar.phrases(reader.rest()))
 
     statements.push(reader.statement())
     if not reader.is_at_end() { reader.consume(';') }
-    reader.skip(blanks)
+    reader.skip_blanks()
   }
 
   statements
@@ -40,23 +53,28 @@ pub fn read_line(line: [u8]) -> List<Statement> fails LineError {
 
 // Reads a statement and any blanks after it.
 fn Reader.statement(edit self) -> Statement fails LineError {
+  claim grammar.phrase(old @rest())
+    == if succeeds { some((result.phrase(), @rest())) } else { none }
   claim if succeeds { @remaining() < old @remaining() }
 
   offset = @at
   header = @header()
   is_query = @eat('?')
   header_end = @at
-  @skip(blanks)
+  @skip_blanks()
 
   var arguments = List<Argument>()
   if @at > header_end and not @is_at_end() and @peek() != ';' {
+    spec values = @rest()
     loop {
       decreases @remaining()
+      invariant grammar.tokens(values)
+        == preceded_by(arguments.map(each => each.token), grammar.tokens(@rest()))
 
       arguments.push(Argument { offset: @at, token: @token() })
-      @skip(blanks)
+      @skip_blanks()
       if not @eat(',') { break }
-      @skip(blanks)
+      @skip_blanks()
     }
   }
 
@@ -64,23 +82,31 @@ fn Reader.statement(edit self) -> Statement fails LineError {
 }
 
 fn Reader.header(edit self) -> Header fails LineError {
+  claim grammar.header(old @rest()) == if succeeds { some((result, @rest())) } else { none }
   claim if succeeds { @remaining() < old @remaining() }
 
   start = @at
   if @eat('*') { return Header { is_rooted: false, words: [@word(start)] } }
 
   is_rooted = @eat(':')
-  var words: List<Word> = [@word(@at)]
-  while @eat(':') { words.push(@word(@at)) }
-  Header { is_rooted, words }
+  spec path = @rest()
+  var words = List<Word>()
+  loop {
+    invariant grammar.words(path) == preceded_by(words, grammar.words(@rest()))
+
+    words.push(@word(@at))
+    if not @eat(':') { return Header { is_rooted, words } }
+  }
 }
 
 // Reads the rest of the word that began at `start`.
 fn Reader.word(edit self, start: Size) -> Word fails LineError {
   require start <= @at
+  claim grammar.word(@line[start..], old @at - start)
+    == if succeeds { some((result, @rest())) } else { none }
 
   if not (@peek() is some(first) and first.is_letter()) { fail @error(:bad_syntax) }
-  @skip(word_bytes)
+  @at = @line.skip(@at, word_bytes)
   typed = @line[start..@at]
   spelling = typed.trim_end_chars(digits)
   if spelling.size == typed.size { return Word { spelling } }
@@ -91,6 +117,7 @@ fn Reader.word(edit self, start: Size) -> Word fails LineError {
 }
 
 fn Reader.token(edit self) -> Token fails LineError {
+  claim grammar.token(old @rest()) == if succeeds { some((result, @rest())) } else { none }
   claim if succeeds { @remaining() < old @remaining() }
 
   match @peek() {
@@ -103,6 +130,8 @@ fn Reader.token(edit self) -> Token fails LineError {
 }
 
 fn Reader.bare(edit self) -> [u8] fails LineError {
+  claim grammar.bare(old @rest()) == if succeeds { some((result, @rest())) } else { none }
+
   rest = @line[@at..]
   bare = rest[..rest.find_in_or_end(ends_bare)].trim_end_chars(blanks)
   if bare.is_empty() { fail @error(:bad_syntax) }
@@ -111,10 +140,17 @@ fn Reader.bare(edit self) -> [u8] fails LineError {
 }
 
 fn Reader.quoted(edit self, quote: u8) -> List<u8> fails LineError {
+  proved require @peek() == quote
+  claim grammar.quoted((old @rest())[1..], quote)
+    == if succeeds { some((result, @rest())) } else { none }
+
   unclosed = @error(:bad_syntax)
   @consume(quote)
   var text = List<u8>()
   loop {
+    invariant grammar.quoted((old @rest())[1..], quote)
+      == preceded_by(text, grammar.quoted(@rest(), quote))
+
     byte = @peek() else fail unclosed
     if byte == '\n' { fail unclosed }
     @at += 1
@@ -124,6 +160,10 @@ fn Reader.quoted(edit self, quote: u8) -> List<u8> fails LineError {
 }
 
 fn Reader.block(edit self) -> [u8] fails LineError {
+  proved require @peek() == '#'
+  claim grammar.token(old @rest())
+    == if succeeds { some((Token.block(result), @rest())) } else { none }
+
   (start, size) = block_prefix(@line[@at..]) else fail @error(:bad_syntax)
   bytes = @line[@at..].slice(start, start + size) else fail @error(:bad_syntax)
   @at += start + size
@@ -133,6 +173,8 @@ fn Reader.block(edit self) -> [u8] fails LineError {
 // A binary value starts with `#`, a digit from 1 to 9, and then that many digits, which give its
 // size. Returns the size of that prefix and of the value, if `bytes` starts with a whole prefix.
 pub fn block_prefix(bytes: [u8]) -> (Size, Size)? {
+  claim result == grammar.block_prefix(bytes)
+
   ['#', width, ..] = bytes else return none
   if width is not '1'..='9' { return none }
   end = 2 + Int(width - '0')
@@ -140,26 +182,39 @@ pub fn block_prefix(bytes: [u8]) -> (Size, Size)? {
 }
 
 fn Reader.list(edit self) -> List<[u8]> fails LineError {
+  proved require @peek() == '('
+  claim grammar.token(old @rest())
+    == if succeeds { some((Token.list(result), @rest())) } else { none }
+
   @consume('(')
-  @skip(blanks)
+  @skip_blanks()
   var items = List<[u8]>()
   if @eat(')') { return items }
+  spec inside = @rest()
   loop {
+    invariant grammar.items(inside) == preceded_by(items, grammar.items(@rest()))
+
     items.push(@bare())
-    @skip(blanks)
+    @skip_blanks()
     if @eat(')') { return items }
     @consume(',')
-    @skip(blanks)
+    @skip_blanks()
   }
 }
 
 spec fn Reader.remaining(self) -> Int { @line.size - @at }
 
+spec fn Reader.rest(self) -> [u8] { @line[@at..] }
+
 fn Reader.peek(self) -> u8? { @line.get(@at) }
 
 fn Reader.is_at_end(self) -> Bool { @line[@at..] is [] | ['\n'] }
 
-fn Reader.skip(edit self, set: AsciiSet) { @at = @line.skip(@at, set) }
+fn Reader.skip_blanks(edit self) {
+  claim @rest() == grammar.after_blanks(old @rest())
+
+  @at = @line.skip(@at, blanks)
+}
 
 fn Reader.eat(edit self, byte: u8) -> Bool {
   if @peek() != byte { return false }
