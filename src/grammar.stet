@@ -26,6 +26,11 @@ pub spec fn phrases(text: [u8]) -> ([Phrase], [u8])? {
   preceded_by([first], phrases(try after(';', next)))
 }
 
+// Whether `text` is well formed, and ends in a newline that isn't part of a binary value.
+pub spec fn is_whole_line(text: [u8]) -> Bool {
+  fits(text) and phrases(text) is some((_, rest)) and rest == ['\n']
+}
+
 // A header, perhaps a question mark, and then any values, which need a blank before them.
 pub spec fn phrase(text: [u8]) -> (Phrase, [u8])? {
   opaque
