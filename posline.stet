@@ -7,7 +7,8 @@ must only panic explicitly
 import ./src/branch { Word, branch_after }
 import ./src/commands { Command }
 import ./src/framing { line_size, may_hold_binary }
-import ./src/parser { implied_path, inherited, is_meant, read_command }
+import ./src/grammar
+import ./src/parser { implied_path, inherited, is_meant, means, read_command }
 import ./src/problems { BatchError, LineError }
 import ./src/syntax { read_line }
 import ./src/tree { Tree }
@@ -17,11 +18,16 @@ import ./src/writer { Line, pack }
 // root, and may end in LF or CR LF. After the problem `line_end_unknown`, read nothing more from
 // the stream, since what follows may be the rest of a binary value.
 export fn parse(tree: Tree, line: [u8]) -> List<Command> fails LineError {
-  // Each statement gives one valid command, which is the one that its implied path names.
-  claim if succeeds {
-    read_line(line) returns typed and result.size == typed.size and every index in 0..typed.size {
-      is_meant(tree, implied_path(typed, index), typed[index].is_query, result[index])
-    }
+  // It returns what the line's bytes mean, and accepts every line that means something.
+  claim if succeeds { means(tree, line, result) }
+  claim every meant: List<Command> {
+    if means(tree, line, meant) { succeeds and identical(result, meant) }
+  }
+
+  // The caller is told to stop whenever a malformed line may have cut a binary value short.
+  claim if grammar.phrases(line) is none
+      and any at in 1..line.size { line[at - 1] == '#' and '0' <= line[at] <= '9' } {
+    fails LineError { problem: :line_end_unknown, .. }
   }
 
   claim never panics
@@ -35,14 +41,24 @@ export fn parse(tree: Tree, line: [u8]) -> List<Command> fails LineError {
     }
   }
 
+  spec phrases = statements.map(each => each.phrase())
   var commands = List<Command>(), branch = List<Word>()
   for index, statement in statements {
-    invariant commands.size == index and branch == inherited(statements, index)
+    invariant commands.size == index and branch == inherited(phrases, index)
     invariant every done in 0..index {
-      is_meant(tree, implied_path(statements, done), statements[done].is_query, commands[done])
+      is_meant(tree, implied_path(phrases, done), phrases[done], commands[done])
+    }
+
+    invariant every meant: List<Command> {
+      if means(tree, line, meant) { identical(commands, meant[..index]) }
     }
 
     path = statement.header.path_from(branch)
+    prove path == implied_path(phrases, index) and statement.phrase() == phrases[index]
+    prove every meant: List<Command> {
+      if means(tree, line, meant) { is_meant(tree, path, statement.phrase(), meant[index]) }
+    }
+
     commands.push(read_command(tree, path, statement))
     branch = branch_after(branch, path)
   }

@@ -7,6 +7,9 @@ const digits_and_point = ascii_set("0123456789.")
 const unit_signs = ascii_set("%/")
 
 pub fn read_integer(text: [u8]) -> Int fails Problem {
+  claim if succeeds { parsed_int(text) == result }
+  claim succeeds == (text.to_int() is not none)
+
   start = after_sign(text, 0)
   if start == text.size or text.skip(start, digits) < text.size { fail :wrong_type }
   text.to_int() else fail :out_of_range
@@ -32,6 +35,11 @@ pub fn read_number(text: [u8], units: [Unit]) -> F64 fails Problem {
   }
 
   scaled.to_float() else fail :out_of_range
+}
+
+// The prover knows nothing of how std reads a float, so the claims take `read_number` as the rule.
+pub spec fn reads_as(text: [u8], units: [Unit], x: F64) -> Bool {
+  read_number(text, units) returns found and identical(found, x)
 }
 
 // Whether `name` can follow a number without being taken for a part of it, or for a separator.

@@ -80,7 +80,7 @@ spec fn has_no_clash(branch: [Keyword]) -> Bool {
 }
 
 // Whether no word can mean two of a parameter's choices.
-spec fn is_unambiguous(parameter: Parameter) -> Bool {
+pub spec fn is_unambiguous(parameter: Parameter) -> Bool {
   if parameter is :choice(choices) {
     every later in 0..choices.size {
       every earlier in 0..later { not keywords.clash(choices[earlier], choices[later]) }

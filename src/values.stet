@@ -1,12 +1,40 @@
 // Turns a token into a value of its parameter's type, and a value into bytes.
 import ./keywords
-import ./numbers { number_text, read_integer, read_number }
+import ./numbers { number_text, read_integer, read_number, reads_as }
 import ./parameters { Parameter, Value, permits }
 import ./problems { Problem }
 import ./syntax { Token }
+import ./tree { is_unambiguous }
+
+// Whether `token` stands for `value` when it's typed for `parameter`, whatever that one's limits.
+pub spec fn denotes(token: Token, parameter: Parameter, value: Value) -> Bool {
+  match (token, parameter, value) {
+    (:bare(text), :integer(_), :integer(n)) => parsed_int(text) == n
+    (:bare(text), :number(quantity), :number(x)) => reads_as(text, quantity.units, x)
+    (:bare(word), :boolean, :boolean(true)) => word == "1" or word.equals_no_case_ascii("ON")
+    (:bare(word), :boolean, :boolean(false)) => word == "0" or word.equals_no_case_ascii("OFF")
+    (:bare(word), :choice(_), :choice(chosen)) => keywords.answers_to(chosen, word)
+    (:quoted(typed), :text(_), :text(bytes)) => typed == bytes
+    (:block(typed), :binary(_), :binary(bytes)) => typed == bytes
+    (:list(typed), :integers(_), :integers(items)) => typed.size == items.size
+      and every i in 0..items.size { parsed_int(typed[i]) == items[i] }
+    (:list(typed), :numbers(list), :numbers(items)) => typed.size == items.size
+      and every i in 0..items.size { reads_as(typed[i], list.item.units, items[i]) }
+    else => false
+  }
+}
 
 pub fn read_value(token: Token, parameter: Parameter) -> Value fails Problem {
-  claim if succeeds { permits(parameter, result) }
+  proved require is_unambiguous(parameter)
+  claim if succeeds {
+    permits(parameter, result) and denotes(token, parameter, result)
+  }
+
+  claim every meant: Value {
+    if permits(parameter, meant) and denotes(token, parameter, meant) {
+      succeeds and identical(result, meant)
+    }
+  }
 
   value: Value = match (parameter, token) {
     (:integer(_), :bare(text)) => :integer(read_integer(text))
