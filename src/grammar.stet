@@ -94,6 +94,22 @@ pub spec fn word(text: [u8], stars: Int) -> (Word, [u8])? {
   (Word { spelling, number }, text[end..])
 }
 
+// Whether a word with no star or one can have this spelling.
+pub spec fn is_spelling(spelling: [u8], stars: Int) -> Bool {
+  (stars == 0 or (stars == 1 and spelling.first() == '*'))
+    and spelling.get(stars) is some('A'..='Z' | 'a'..='z')
+    and not digits.has(spelling[spelling.size - 1])
+    and every at in stars..spelling.size { word_bytes.has(spelling[at]) }
+}
+
+// Whether a header can have these words.
+pub spec fn is_path(path: [Word]) -> Bool {
+  path.size > 0
+    and (every each in path { (each.number else 0) >= 0 })
+    and ((path is [common] and is_spelling(common.spelling, 1))
+      or every each in path { is_spelling(each.spelling, 0) })
+}
+
 pub spec fn tokens(text: [u8]) -> ([Token], [u8])? {
   require fits(text)
   decreases text.size

@@ -1,6 +1,7 @@
 // The declared commands, arranged by their keywords.
 import ./branch { Word }
 import ./commands { Command }
+import ./grammar
 import ./keywords
 import ./names { Keyword, Name }
 import ./numbers { is_unit_name }
@@ -65,6 +66,29 @@ pub type Tree {
   claim every _, declaration in @commands {
     every parameter in declaration.parameters { is_unambiguous(parameter) }
   }
+  claim every name, declaration in @commands {
+    Name.read(declaration.name) == name and are_ranges_for(name, declaration.numbers)
+  }
+
+// Whether `command` is valid.
+pub spec fn Tree.allows(self, command: Command) -> Bool {
+  any _, declaration in @commands { declaration.allows(command) }
+}
+
+// Whether `command` is valid, and `path` is a way to type its name and its numbers.
+pub spec fn Tree.is_path_to(self, path: [Word], command: Command) -> Bool {
+  grammar.is_path(path)
+    and command.numbers == path.filter_map(word => word.number)
+    and any name, declaration in @commands {
+      name.is_typed_as(path, command.name.ends_with("?")) and declaration.allows(command)
+    }
+}
+
+// Whether each `#` has a range, of numbers that need no sign.
+spec fn are_ranges_for(name: Name, ranges: [IntRange]) -> Bool {
+  ranges.size == name.keywords.count(keyword => keyword.is_numbered)
+    and every range in ranges { range.min >= 0 }
+}
 
 // Whether each keyword of `path` is in the branch that the ones before it lead to.
 spec fn leads_to(branches: Branches, path: [Keyword]) -> Bool {
@@ -79,11 +103,12 @@ spec fn has_no_clash(branch: [Keyword]) -> Bool {
   }
 }
 
-// Whether no word can mean two of a parameter's choices.
+// Whether a parameter's choices are keywords, and no word can mean two of them.
 pub spec fn is_unambiguous(parameter: Parameter) -> Bool {
   if parameter is :choice(choices) {
     every later in 0..choices.size {
-      every earlier in 0..later { not keywords.clash(choices[earlier], choices[later]) }
+      keywords.is_keyword(choices[later])
+        and every earlier in 0..later { not keywords.clash(choices[earlier], choices[later]) }
     }
   } else {
     true
@@ -108,7 +133,14 @@ export fn Tree.new(declarations: [Declaration]) -> Tree fails TreeError {
 }
 
 // Returns the position of the declaration that has exactly this name, for a caller to switch on.
-export fn Tree.position(self, name: Str) -> Int? { @commands.position(try Name.read(name)) }
+export fn Tree.position(self, name: Str) -> Int? {
+  claim if result is some(found) { 0 <= found < @commands.size }
+  claim every index in 0..@commands.size {
+    (result == index) == (@commands.value_at(index).name == name)
+  }
+
+  @commands.position(try Name.read(name))
+}
 
 // Returns the declaration that a path of typed words leads to. Their numbers aren't checked
 // against its ranges.
@@ -144,24 +176,20 @@ pub fn Tree.find(self, path: [Word], is_query: Bool) -> read Declaration fails P
 
 // Returns the path to a command in short spellings, or fails if the command is invalid.
 pub fn Tree.path_to(self, command: Command) -> List<Word> fails Problem {
+  claim succeeds == @allows(command)
+  claim if succeeds { @is_path_to(result, command) }
+  claim never panics
+
   position = @position(command.name) else fail :unknown_command
   declaration = @commands.value_at(position)
+  prove every _, other in @commands {
+    if other.name == command.name { identical(other, declaration) }
+  }
+
   declaration.check_shape(command.numbers, command.values.size)
   for index, parameter in declaration.parameters { parameter.check(command.values[index]) }
 
-  var path = List<Word>(), used = 0
-  for keyword in @commands.key_at(position).keywords {
-    number = if keyword.is_numbered {
-      command.numbers.get(used) else panic("each # was declared with a range")
-    } else {
-      none
-    }
-
-    path.push(Word { spelling: keywords.short_spelling(keyword.spelling), number })
-    used += Int(keyword.is_numbered)
-  }
-
-  path
+  @commands.key_at(position).short_path(command.numbers)
 }
 
 fn Tree.declare(edit self, declaration: Declaration) fails TreeProblem {
@@ -209,6 +237,8 @@ fn add_keyword(edit branch: List<Keyword>, keyword: Keyword) fails TreeProblem {
 }
 
 fn check_numbers(name: Name, ranges: [IntRange]) fails TreeProblem {
+  claim if succeeds { are_ranges_for(name, ranges) }
+
   if ranges.size != name.keywords.count(keyword => keyword.is_numbered) { fail :bad_numbers }
   if not ranges.all(range => 0 <= range.min <= range.max) { fail :bad_numbers }
 }
