@@ -4,6 +4,7 @@ import ./problems { Problem }
 
 const digits = ascii_set("0123456789")
 const digits_and_point = ascii_set("0123456789.")
+pub const written_bytes = ascii_set("0123456789.-e")
 const unit_signs = ascii_set("%/")
 
 pub fn read_integer(text: [u8]) -> Int fails Problem {
@@ -71,13 +72,30 @@ fn after_sign(text: [u8], at: Size) -> Size {
   if text.get(at) is some('+' | '-') { at + 1 } else { at }
 }
 
-// Returns the fewest digits that read back as `x`, with an exponent only if that's shorter.
-pub fn number_text(x: F64) -> Text {
+// Returns a text that reads back as `x`, bit for bit. Nothing is proved of std's conversions, so
+// each text is tried here. The result should only be none if `x` isn't finite.
+pub fn number_text(x: F64) -> Text? {
+  claim if result is some(text) {
+    text.size > 0 and every byte in text.bytes { written_bytes.has(byte) }
+  }
+
+  claim if result is some(text) {
+    every units: List<Unit> { reads_as(text, units, x) }
+  }
+
+  text = try shortest_text(x)
+  if text.bytes.skip(0, written_bytes) < text.size { return none }
+  found = read_number(text, []) catch _ { return none }
+  if found.bits() == x.bits() { text } else { none }
+}
+
+// Returns the fewest digits that identify `x`, with an exponent only if that's shorter.
+fn shortest_text(x: F64) -> Text? {
   if x == 0.0 {
     return if x.bits() == 0 { "0" } else { "-0" }
   }
 
-  (significand, exponent) = x.decimal_digits() else panic("only finite numbers are written")
+  (significand, exponent) = try x.decimal_digits()
   plain = x.without_exponent()
   scientific = "{significand}e{exponent}"
   if scientific.size < plain.size { scientific } else { plain }

@@ -73,11 +73,17 @@ test "a written number reads back bit for bit" (seed: u64) {
   var rng = random.new(seed)
   for _ in 0..100 {
     x = F64.from_bits((u64(rng.below(1 << 32)) << 32) | u64(rng.below(1 << 32)))
-    if x.is_finite() { expect number(number_text(x)).bits() == x.bits() }
+    if x.is_finite() {
+      expect number_text(x) is some(text) and number(text).bits() == x.bits()
+    }
   }
 }
 
 test "so do the extremes" {
   x = each(F64.max_value(), F64.min_value(), F64.smallest_normal(), F64.from_bits(1), -0.0, 1e23)
-  expect number(number_text(x)).bits() == x.bits()
+  expect number_text(x) is some(text) and number(text).bits() == x.bits()
+}
+
+test "a number that isn't finite has no text" {
+  expect number_text(each(F64.nan(), F64.infinity(), -F64.infinity())) is none
 }

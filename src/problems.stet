@@ -13,6 +13,8 @@ pub table Problem    | wording: Str {
   over_line_limit    | "a command doesn't fit on a line by itself"
   // The bytes after this line may be the rest of a binary value. Close the connection.
   line_end_unknown   | "the line is malformed, so the end of its binary value can't be found"
+  // This would be a bug in the library, and no number is known to cause it.
+  unwritable_number  | "a number wouldn't read back exactly"
 }
 
 // Returns a phrase to show to whoever sent the command.

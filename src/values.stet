@@ -1,6 +1,9 @@
 // Turns a token into a value of its parameter's type, and a value into bytes.
+part proofs/values
+
+import ./grammar { fits }
 import ./keywords
-import ./numbers { number_text, read_integer, read_number, reads_as }
+import ./numbers { number_text, read_integer, read_number, reads_as, written_bytes }
 import ./parameters { Parameter, Value, permits }
 import ./problems { Problem }
 import ./syntax { Token }
@@ -64,10 +67,16 @@ fn read_choice(word: [u8], choices: [Text]) -> Text fails Problem {
 }
 
 // Appends a value that its parameter permits. A number needs no unit, so it's given none.
-pub fn write_value(edit out: List<u8>, value: Value) {
+pub fn write_value(edit out: List<u8>, value: Value) fails Problem {
+  claim if succeeds {
+    out == old out + value_bytes(value) and has_exact_text(value)
+  }
+
+  claim if fails problem { problem == :unwritable_number and not has_exact_text(value) }
+
   match value {
     :integer(n) => out.extend("{n}")
-    :number(x) => out.extend(number_text(x))
+    :number(x) => out.extend(number_text(x) else fail Problem.unwritable_number)
     :boolean(is_on) => out.push(if is_on { '1' } else { '0' })
     :choice(keyword) => out.extend(keywords.short_spelling(keyword))
     :text(text) => out.extend(quoted(text))
@@ -77,12 +86,15 @@ pub fn write_value(edit out: List<u8>, value: Value) {
       out.extend(bytes)
     }
     :integers(items) => out.extend(listed(items.map(n => "{n}")))
-    :numbers(items) => out.extend(listed(items.map(x => number_text(x))))
+    :numbers(items) =>
+      out.extend(listed(items.map(x => number_text(x) else fail Problem.unwritable_number)))
   }
 }
 
 // Uses whichever quote has to be doubled less often.
 fn quoted(text: [u8]) -> List<u8> {
+  claim result == text_bytes(text)
+
   quote = if text.count(byte => byte == '\'') < text.count(byte => byte == '"') {
     "'"
   } else {
@@ -93,3 +105,12 @@ fn quoted(text: [u8]) -> List<u8> {
 }
 
 fn listed(items: [Text]) -> Text { "(" + items.join(",") + ")" }
+
+// Whether `number_text` has a text for each number in `value`.
+pub spec fn has_exact_text(value: Value) -> Bool {
+  match value {
+    :number(x) => number_text(x) is not none
+    :numbers(items) => every x in items { number_text(x) is not none }
+    else => true
+  }
+}

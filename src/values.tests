@@ -22,3 +22,9 @@ test written {
   :numbers([0.5, 1e9])          => "(0.5,1e9)"
   :numbers([-0.0, 0.0])         => "(-0,0)"
 }
+
+test "a number that wouldn't read back is refused" {
+  expect written(
+    each(Value.number(F64.nan()), Value.numbers([1.0, F64.nan()]))
+  ) fails :unwritable_number
+}

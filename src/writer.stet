@@ -20,7 +20,10 @@ pub fn pack(tree: Tree, commands: [Command], limit: Int) -> List<Line> fails Bat
     path = tree.path_to(command) catch problem { fail BatchError { problem, command: index } }
 
     if edit lines.last() is some(line) {
-      next = statement(Header.shortest(branch, path), command)
+      next = statement(Header.shortest(branch, path), command) catch problem {
+        fail BatchError { problem, command: index }
+      }
+
       if line.bytes.size + next.size <= limit {
         line.bytes[line.bytes.size - 1] = ';'  // This was the newline.
         line.bytes.extend(next)
@@ -30,7 +33,10 @@ pub fn pack(tree: Tree, commands: [Command], limit: Int) -> List<Line> fails Bat
       }
     }
 
-    bytes = statement(Header.shortest([], path), command)
+    bytes = statement(Header.shortest([], path), command) catch problem {
+      fail BatchError { problem, command: index }
+    }
+
     if bytes.size > limit {
       fail BatchError { problem: :over_line_limit, command: index }
     }

@@ -1,0 +1,168 @@
+// Why the grammar reads each written value back.
+part of values
+
+// What `write_value` appends.
+pub spec fn value_bytes(value: Value) -> [u8] {
+  opaque
+
+  match value {
+    :integer(n) => signed_decimal(n)
+    :number(x) => number_bytes(x)
+    :boolean(is_on) => if is_on { "1" } else { "0" }
+    :choice(keyword) => keywords.short_spelling(keyword)
+    :text(text) => text_bytes(text)
+    :binary(bytes) => binary_bytes(bytes)
+    :integers(items) => list_bytes(items.map(n => signed_decimal(n)))
+    :numbers(items) => list_bytes(items.map(x => number_bytes(x)))
+  }
+}
+
+spec fn number_bytes(x: F64) -> [u8] {
+  if number_text(x) is some(text) { text.bytes } else { [] }
+}
+
+spec fn text_bytes(text: [u8]) -> [u8] {
+  quote = quote_for(text)
+  [quote] + text.replace([quote], [quote, quote]) + [quote]
+}
+
+spec fn quote_for(text: [u8]) -> u8 {
+  if text.count(byte => byte == '\'') < text.count(byte => byte == '"') { '\'' } else { '"' }
+}
+
+spec fn binary_bytes(bytes: [u8]) -> [u8] {
+  size = signed_decimal(bytes.size)
+  "#" + signed_decimal(size.size) + size + bytes
+}
+
+spec fn list_bytes(items: [[u8]]) -> [u8] { "(" + items.join(",") + ")" }
+
+// Whether `text` is a written value or item, and then `rest`, which starts with what ends that.
+pub spec fn is_split(text: [u8], written: [u8], rest: [u8]) -> Bool {
+  fits(text) and text == written + rest and rest.first() is some(',' | ';' | ')' | '\n')
+}
+
+spec fn is_bare(word: [u8]) -> Bool {
+  word.size > 0 and every byte in word {
+    not grammar.punctuation.has(byte) and not grammar.blanks.has(byte)
+  }
+}
+
+pub proof fn value_reads_back(text: [u8], parameter: Parameter, value: Value, rest: [u8]) {
+  require is_split(text, value_bytes(value), rest)
+  require is_unambiguous(parameter), permits(parameter, value), has_exact_text(value)
+  claim grammar.token(text) is some((token, left))
+    and left == rest
+    and denotes(token, parameter, value)
+  claim not grammar.blanks.has(text[0]) and text[0] is not ';' | '\n'
+
+  unfold value_bytes(value)
+  if value is :integer(n) {
+    integer_reads_back(n)
+    bare_reads_back(text, signed_decimal(n), rest)
+  }
+
+  if value is :number(_) | :boolean(_) | :choice(_) {
+    bare_reads_back(text, value_bytes(value), rest)
+  }
+
+  if value is :text(bytes) { text_reads_back(text, bytes, rest) }
+  if value is :binary(bytes) { binary_reads_back(text, bytes, rest) }
+  if value is :integers(items) {
+    prove every n in items {
+      is_bare(signed_decimal(n)) and parsed_int(signed_decimal(n)) == n
+    } by {
+      integer_reads_back(n)
+    }
+
+    list_reads_back(text, items.map(n => signed_decimal(n)), rest)
+  }
+
+  if value is :numbers(items) { list_reads_back(text, items.map(x => number_bytes(x)), rest) }
+}
+
+proof fn integer_reads_back(n: Int) {
+  claim is_bare(signed_decimal(n)) and parsed_int(signed_decimal(n)) == n
+
+  int_reads_back(n, 0)
+}
+
+proof fn bare_reads_back(text: [u8], word: [u8], rest: [u8]) {
+  require is_split(text, word, rest), is_bare(word)
+  claim grammar.bare(text) == (word, rest)
+  claim grammar.token(text) is some((:bare(found), left)) and found == word and left == rest
+
+  skip_to_in_is(text, 0, grammar.punctuation, word.size)
+}
+
+proof fn text_reads_back(text: [u8], bytes: [u8], rest: [u8]) {
+  require is_split(text, text_bytes(bytes), rest), every byte in bytes { byte != '\n' }
+  claim grammar.token(text) is some((:quoted(found), left)) and found == bytes and left == rest
+
+  quote = quote_for(bytes)
+  prove text[1..] == bytes.replace([quote], [quote, quote]) + [quote] + rest
+  doubled_reads_back(bytes, quote, rest)
+}
+
+proof fn doubled_reads_back(bytes: [u8], quote: u8, rest: [u8]) {
+  require quote != '\n', rest.first() != quote, every byte in bytes { byte != '\n' }
+  decreases bytes.size
+  claim grammar.quoted(bytes.replace([quote], [quote, quote]) + [quote] + rest, quote)
+    == (bytes, rest)
+
+  if bytes.size > 0 {
+    replaces_first_byte(bytes, quote, [quote, quote])
+    doubled_reads_back(bytes[1..], quote, rest)
+  }
+}
+
+proof fn replaces_first_byte(bytes: [u8], byte: u8, other: [u8]) {
+  require bytes.size > 0
+  claim bytes.replace([byte], other)
+    == (if bytes[0] == byte { other } else { [bytes[0]] }) + bytes[1..].replace([byte], other)
+}
+
+proof fn binary_reads_back(text: [u8], bytes: [u8], rest: [u8]) {
+  require is_split(text, binary_bytes(bytes), rest), bytes.size <= 999_999_999
+  claim grammar.token(text) is some((:block(found), left)) and found == bytes and left == rest
+
+  size = signed_decimal(bytes.size)
+  number_reads_back(bytes.size, 0)
+  prove 1 <= size.size <= 9
+  prove signed_decimal(size.size) is [width] and width == '0' + size.size
+  prove text[2..2 + size.size] == size
+  prove grammar.block_prefix(text) == (2 + size.size, bytes.size)
+}
+
+proof fn list_reads_back(text: [u8], items: [[u8]], rest: [u8]) {
+  require is_split(text, list_bytes(items), rest), every item in items { is_bare(item) }
+  claim grammar.token(text) is some((:list(found), left)) and found == items and left == rest
+
+  if items.size > 0 { items_read_back(text[1..], items, rest) }
+}
+
+proof fn items_read_back(text: [u8], items: [[u8]], rest: [u8]) {
+  require fits(text), text == items.join(",") + ")" + rest
+  require items.size > 0, every item in items { is_bare(item) }
+  decreases items.size
+  claim grammar.items(text) == (items, rest)
+  claim grammar.after_blanks(text) == text and text[0] != ')'
+
+  joins_first_part(items, ',')
+  bare_reads_back(text, items[0], text[items[0].size..])
+  if items.size > 1 { items_read_back(text[items[0].size + 1..], items[1..], rest) }
+}
+
+// The writer adds each part at the end, and the grammar takes each from the front.
+pub proof fn joins_first_part(parts: [[u8]], separator: u8) {
+  require parts.size > 0
+  decreases parts.size
+  claim parts.join([separator])
+    == if parts.size == 1 {
+      parts[0]
+    } else {
+      parts[0] + [separator] + parts[1..].join([separator])
+    }
+
+  if parts.size > 2 { joins_first_part(parts[..parts.size - 1], separator) }
+}
