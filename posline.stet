@@ -6,13 +6,13 @@ must only panic explicitly
 
 import ./src/branch { Word, branch_after }
 import ./src/commands { Command }
-import ./src/framing { line_size, may_hold_binary }
+import ./src/framing { ends_where_the_grammar_does, line_size, may_hold_binary }
 import ./src/grammar
 import ./src/parser { implied_path, inherited, is_meant, means, read_command }
 import ./src/problems { BatchError, LineError }
 import ./src/syntax { read_line }
 import ./src/tree { Tree }
-import ./src/writer { Line, pack }
+import ./src/writer { Line, cannot_be_written, fill_line }
 
 // Returns all of a line's commands, or fails if any of them is invalid. The line starts at the
 // root, and may end in LF or CR LF. After the problem `line_end_unknown`, read nothing more from
@@ -73,27 +73,69 @@ export fn write(tree: Tree, commands: [Command], limit: Int) -> List<Line> fails
     every line in result { line.bytes.size <= limit }
   }
 
-  claim if succeeds { reads_back(tree, result, commands) }
+  // Each line means the next commands of the batch, and none is left over.
+  claim if succeeds { commands_in(result) == commands.size }
+  claim if succeeds {
+    every index, line in result {
+      line_holds(tree, line, commands, commands_in(result[..index]))
+    }
+  }
 
-  lines = pack(tree, commands, limit)
+  claim if fails error {
+    commands.get(error.command) is some(command) and cannot_be_written(tree, command, limit)
+  }
 
-  // A slip here would move a motor to the wrong place, so nothing leaves without being read back.
-  if not reads_back(tree, lines, commands) { panic("written lines read back as their commands") }
+  claim never panics
+  claim terminates
+
+  // Filling each line before the next gives the fewest, since taking a command off the front of a
+  // line never makes the line longer.
+  var lines = List<Line>(), done = 0
+  while done < commands.size {
+    invariant 0 <= done <= commands.size and done == commands_in(lines)
+    invariant every index, line in lines {
+      line_holds(tree, line, commands, commands_in(lines[..index]))
+    }
+
+    line = fill_line(tree, commands, done, limit)
+    done += line.command_count
+    lines.push(line)
+  }
+
   lines
 }
 
-// Whether a receiver would find each line's end, and get `commands` by parsing each one alone.
-fn reads_back(tree: Tree, lines: [Line], commands: [Command]) -> Bool {
-  var done = 0
-  for line in lines {
-    found = parse(tree, line.bytes) catch _ { return false }
-    if line_size(line.bytes) != line.bytes.size or found.size != line.command_count { return false }
-    if found.size > commands.size - done or found != commands[done..done + found.size] {
-      return false
-    }
+spec fn commands_in(lines: [Line]) -> Int { lines.sum(line => line.command_count) }
 
-    done += found.size
+// Whether `line` is a whole line, which means its count of the commands from `start` on.
+spec fn line_holds(tree: Tree, line: Line, commands: [Command], start: Int) -> Bool {
+  end = start + line.command_count
+  0 <= start < end <= commands.size
+    and grammar.is_whole_line(line.bytes)
+    and means(tree, line.bytes, commands[start..end])
+}
+
+// A receiver finds the end of each written line, whatever follows it. Parsed alone, that line gives
+// its part of the batch, bit for bit.
+pub proof fn written_lines_read_back(
+  tree: Tree,
+  commands: [Command],
+  limit: Int,
+  index: Size,
+  stream: [u8],
+) {
+  claim if write(tree, commands, limit) returns lines
+      and lines.get(index) is some(line)
+      and stream.starts_with(line.bytes) {
+    start = commands_in(lines[..index])
+    line_size(stream) == line.bytes.size
+      and identical(parse(tree, line.bytes), commands[start..start + line.command_count])
   }
 
-  done == commands.size
+  if write(tree, commands, limit) returns lines
+      and lines.get(index) is some(line)
+      and stream.starts_with(line.bytes) {
+    prove stream[..line.bytes.size] == line.bytes
+    ends_where_the_grammar_does(stream, line.bytes.size, stream.size)
+  }
 }

@@ -326,19 +326,3 @@ test "no slip earlier in its line gets a binary value's bytes run" {
     }
   }
 }
-
-fn are_read_as_the_specs_line(texts: [Str], counts: [Size]) -> Bool {
-  lines =
-    List.filled_by(texts.size, i => Line { bytes: copy texts[i].bytes, command_count: counts[i] })
-  reads_back(stage_tree(), lines, [position(2, 1.5), velocity(2, 3.0)])
-}
-
-test are_read_as_the_specs_line {
-  ["AXIS2:POS 1.5\n", "AXIS2:VEL 3\n"], [1, 1] => true
-  ["AXIS2:POS 1.5\n", "VEL 3\n"], [1, 1]       => false
-  ["AXIS2:VEL 3\n", "AXIS2:POS 1.5\n"], [1, 1] => false
-  ["AXIS2:POS 1.5\n"], [1]                     => false
-  ["AXIS2:POS 1.5;VEL 3"], [2]                 => false
-  ["AXIS2:POS 1.5;VEL 3\n"], [1]               => false
-  ["AXIS2:POS 1.5;VEL 3;VEL 3\n"], [3]         => false
-}

@@ -95,4 +95,6 @@ pub spec fn inherited(phrases: [Phrase], index: Int) -> [Word] {
   }
 }
 
-spec fn is_starred(words: [Word]) -> Bool { words.size == 1 and words[0].spelling.first() == '*' }
+pub spec fn is_starred(words: [Word]) -> Bool {
+  words.size == 1 and words[0].spelling.first() == '*'
+}

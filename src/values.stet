@@ -11,6 +11,8 @@ import ./tree { is_unambiguous }
 
 // Whether `token` stands for `value` when it's typed for `parameter`, whatever that one's limits.
 pub spec fn denotes(token: Token, parameter: Parameter, value: Value) -> Bool {
+  opaque
+
   match (token, parameter, value) {
     (:bare(text), :integer(_), :integer(n)) => parsed_int(text) == n
     (:bare(text), :number(quantity), :number(x)) => reads_as(text, quantity.units, x)

@@ -1,9 +1,17 @@
 // Turns a batch of commands into lines.
+part proofs/writer
+
 import ./branch { Header, Word, branch_after }
 import ./commands { Command }
-import ./problems { BatchError }
-import ./tree { Tree }
-import ./values { write_value }
+import ./grammar { Phrase, fits }
+import ./names { Name }
+import ./parameters { Parameter, Value, permits }
+import ./parser { implied_path, inherited, is_meant, is_starred, means }
+import ./problems { BatchError, Problem }
+import ./tree { Tree, is_unambiguous }
+import ./values {
+  denotes, has_exact_text, joins_first_part, value_bytes, value_reads_back, write_value,
+}
 
 pub data Line {
   // Ready to send, with a newline at the end.
@@ -12,57 +20,94 @@ pub data Line {
   command_count: Size,
 }
 
-// Fills each line before it starts the next. That gives the fewest lines, since taking a command
-// off the front of a line never makes the line longer.
-pub fn pack(tree: Tree, commands: [Command], limit: Int) -> List<Line> fails BatchError {
-  var lines = List<Line>(), branch = List<Word>()
-  for index, command in commands {
-    path = tree.path_to(command) catch problem { fail BatchError { problem, command: index } }
-
-    if edit lines.last() is some(line) {
-      next = statement(Header.shortest(branch, path), command) catch problem {
-        fail BatchError { problem, command: index }
-      }
-
-      if line.bytes.size + next.size <= limit {
-        line.bytes[line.bytes.size - 1] = ';'  // This was the newline.
-        line.bytes.extend(next)
-        line.command_count += 1
-        branch = branch_after(branch, path)
-        continue
-      }
-    }
-
-    bytes = statement(Header.shortest([], path), command) catch problem {
-      fail BatchError { problem, command: index }
-    }
-
-    if bytes.size > limit {
-      fail BatchError { problem: :over_line_limit, command: index }
-    }
-
-    lines.push(Line { bytes, command_count: 1 })
-    branch = branch_after([], path)
+// Returns a line that holds as many as will fit of the commands from `start` on.
+pub fn fill_line(tree: Tree, commands: [Command], start: Size, limit: Int) -> Line
+    fails BatchError {
+  require start < commands.size
+  claim if succeeds {
+    0 < result.command_count <= commands.size - start and result.bytes.size <= limit
   }
 
-  lines
+  claim if succeeds {
+    grammar.is_whole_line(result.bytes)
+      and means(tree, result.bytes, commands[start..start + result.command_count])
+  }
+
+  claim if fails error {
+    commands.get(error.command) is some(command) and cannot_be_written(tree, command, limit)
+  }
+
+  var bytes = List<u8>(), branch = List<Word>(), count = 0
+  spec var steps: List<Step> = []
+  for index in start..commands.size {
+    invariant count == index - start and steps.size == count
+    invariant bytes == joined_steps(steps) and (count == 0 or bytes.size < limit)
+    invariant every done in 0..count {
+      steps[done].is_valid(tree) and identical(steps[done].command, commands[start + done])
+    }
+
+    invariant are_linked(steps) and branch == branch_at(steps, count)
+
+    command = commands[index]
+    path = tree.path_to(command) catch problem { fail BatchError { problem, command: index } }
+    header = Header.shortest(branch, path)
+    next = statement(header, command) catch problem { fail BatchError { problem, command: index } }
+
+    // Each command has a semicolon or the newline after it.
+    if count == 0 {
+      if next.size + 1 > limit {
+        fail BatchError { problem: :over_line_limit, command: index }
+      }
+    } else {
+      if bytes.size + next.size + 2 > limit { break }
+      bytes.push(';')
+    }
+
+    spec step = Step { branch, header, path, command }
+    proof adds_step(steps, step)
+    spec steps = steps + [step]
+    bytes.extend(next)
+    branch = branch_after(branch, path)
+    count += 1
+  }
+
+  bytes.push('\n')
+  proof line_reads_back(tree, bytes, steps, commands[start..start + count])
+  Line { bytes, command_count: count }
 }
 
-// Returns a command's bytes, with a newline after them.
-fn statement(header: Header, command: Command) -> List<u8> {
+// The only reasons to refuse a command: it's invalid, one of its numbers wouldn't read back, or
+// it's too long for a line of its own.
+pub spec fn cannot_be_written(tree: Tree, command: Command, limit: Int) -> Bool {
+  not tree.allows(command)
+    or (any value in command.values { not has_exact_text(value) })
+    or (tree.path_to(command) returns words
+      and statement_bytes(Header { is_rooted: false, words }, command).size + 1 > limit)
+}
+
+fn statement(header: Header, command: Command) -> List<u8> fails Problem {
+  claim succeeds == every value in command.values { has_exact_text(value) }
+  claim if succeeds { result == statement_bytes(header, command) }
+
   var out = List<u8>()
+  if header.is_rooted { out.push(':') }
+  spec root = out
   for index, word in header.words {
-    if index > 0 or header.is_rooted { out.push(':') }
+    invariant out == root + joined_words(header.words[..index])
+
+    if index > 0 { out.push(':') }
     out.extend(word.spelling)
     if word.number is some(number) { out.extend("{number}") }
   }
 
   if command.name.ends_with("?") { out.push('?') }
+  spec head = out
   for index, value in command.values {
+    invariant out == head + arguments_bytes(command.values[..index])
+
     out.push(if index == 0 { ' ' } else { ',' })
     write_value(edit out, value)
   }
 
-  out.push('\n')
   out
 }
