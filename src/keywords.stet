@@ -5,7 +5,14 @@ const capitals = ascii_set_where(c => c is 'A'..='Z')
 const short_letters = ascii_set_where(c => c is 'A'..='Z' | '0'..='9' | '_' | '*')
 const long_letters = ascii_set_where(c => c is 'a'..='z' | '_')
 
-pub fn short_spelling(keyword: [u8]) -> [u8] { keyword[..keyword.skip(0, short_letters)] }
+pub fn short_spelling(keyword: [u8]) -> [u8] {
+  // It's all that comes before the first small letter.
+  claim if every byte in keyword { byte.is_letter() or byte.is_digit() or byte is '_' | '*' } {
+    result == keyword[..keyword.find_where(byte => byte is 'a'..='z') else keyword.size]
+  }
+
+  keyword[..keyword.skip(0, short_letters)]
+}
 
 // Whether `text` is a capital, then any capitals, digits and underscores, and then any small
 // letters and underscores.

@@ -94,7 +94,10 @@ pub fn Name.short_path(self, numbers: [Int]) -> List<Word> {
 
 // Digits at the end of a typed word are always its number, so no spelling may end in one.
 fn is_header_keyword(text: [u8]) -> Bool {
-  claim if result { is_spelling(keywords.short_spelling(text), 0) }
+  // Both of its spellings can be typed.
+  claim if result {
+    is_spelling(text, 0) and is_spelling(keywords.short_spelling(text), 0)
+  }
 
   keywords.is_keyword(text)
     and keywords.short_spelling(text).last() is some(last)

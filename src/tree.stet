@@ -124,6 +124,9 @@ export fn Tree.new(declarations: [Declaration]) -> Tree fails TreeError {
     }
   }
 
+  claim never panics
+  claim terminates
+
   var tree = Tree { commands: Map(), branches: Map() }
   for index, declaration in declarations {
     tree.declare(declaration) catch problem { fail TreeError { problem, declaration: index } }

@@ -102,6 +102,29 @@ static void test_a_text_that_is_not_utf8_is_refused(void) {
   EXPECT(lines.kind == posline_LineListOrBatchError_failed && lines.failed.problem == posline_Problem_bad_text);
 }
 
+// No proof covers which double a number stands for, so C's own strtod judges both directions.
+static void test_numbers_against_strtod(void) {
+  uint64_t bits = 1;
+  for (int i = 0; i < 200000; i++) {
+    bits = bits * 6364136223846793005u + 1442695040888963407u;
+    char mantissa[32], line[80], scaled[64];
+    int exponent = (int)((bits >> 20) % 650) - 343;
+    sprintf(mantissa, "%s%d.%llu", i % 3 ? "" : "-", i % 10, (unsigned long long)(bits >> i % 64));
+    sprintf(scaled, "%se%d", mantissa, exponent - 3);
+    double expected = strtod(scaled, NULL);
+
+    size_t size = sprintf(line, "SCAN:POIN (%se%dum)", mantissa, exponent);
+    posline_CommandList commands = parsed((posline_Bytes){(const uint8_t *)line, size});
+    EXPECT(!memcmp(commands.data[0].values.data[0].numbers.data, &expected, sizeof expected));
+
+    posline_LineList lines = written(commands.data, 1, 80);
+    double read_back = strtod((const char *)lines.data[0].bytes.data + strlen("SCAN:POIN ("), NULL);
+    EXPECT(!memcmp(&read_back, &expected, sizeof expected));
+    posline_drop_LineList(&lines);
+    posline_drop_CommandList(&commands);
+  }
+}
+
 static void *use_the_tree(void *unused) {
   for (int i = 0; i < 2000; i++) test_every_kind_of_value();
   return unused;
@@ -147,6 +170,7 @@ int main(void) {
   test_every_kind_of_value();
   test_failures();
   test_a_text_that_is_not_utf8_is_refused();
+  test_numbers_against_strtod();
   test_threads_share_a_tree();
   test_large_inputs();
   posline_drop_Tree(&tree);
