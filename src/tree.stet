@@ -70,6 +70,10 @@ pub type Tree {
     Name.read(declaration.name) == name and are_ranges_for(name, declaration.numbers)
   }
 
+spec fn Tree.declarations(self) -> [Declaration] {
+  @commands.entry_list().map(entry => entry.value)
+}
+
 // Whether `command` is valid.
 pub spec fn Tree.allows(self, command: Command) -> Bool {
   any _, declaration in @commands { declaration.allows(command) }
@@ -129,6 +133,8 @@ export fn Tree.new(declarations: [Declaration]) -> Tree fails TreeError {
 
   var tree = Tree { commands: Map(), branches: Map() }
   for index, declaration in declarations {
+    invariant identical(tree.declarations(), declarations[..index])
+
     tree.declare(declaration) catch problem { fail TreeError { problem, declaration: index } }
   }
 
@@ -196,6 +202,10 @@ pub fn Tree.path_to(self, command: Command) -> List<Word> fails Problem {
 }
 
 fn Tree.declare(edit self, declaration: Declaration) fails TreeProblem {
+  claim if succeeds {
+    identical(@declarations(), (old self).declarations() + [declaration])
+  }
+
   name = Name.read(declaration.name) else fail :bad_name
   if @commands.has(name) { fail :declared_twice }
   check_numbers(name, declaration.numbers)
