@@ -93,6 +93,8 @@ export fn write(tree: Tree, commands: [Command], limit: Int) -> List<Line> fails
   var lines = List<Line>(), done = 0
   while done < commands.size {
     invariant 0 <= done <= commands.size and done == commands_in(lines)
+
+    // A line starts where those before it stop, so adding one leaves this true of the others.
     invariant every index, line in lines {
       line_holds(tree, line, commands, commands_in(lines[..index]))
     }
@@ -135,7 +137,6 @@ pub proof fn written_lines_read_back(
   if write(tree, commands, limit) returns lines
       and lines.get(index) is some(line)
       and stream.starts_with(line.bytes) {
-    prove stream[..line.bytes.size] == line.bytes
     ends_where_the_grammar_does(stream, line.bytes.size, stream.size)
   }
 }

@@ -92,8 +92,6 @@ fn quoted_size(bytes: [u8]) -> Size {
   claim 0 < result <= bytes.size and after_line(bytes[result..]) == scan(bytes[1..], bytes[0])
 
   for at in 1..bytes.size {
-    invariant scan(bytes[at..], bytes[0]) == scan(bytes[1..], bytes[0])
-
     if bytes[at] == '\n' { return at }
     if bytes[at] == bytes[0] { return at + 1 }
   }

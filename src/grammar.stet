@@ -94,7 +94,7 @@ pub spec fn word(text: [u8], stars: Int) -> (Word, [u8])? {
   (Word { spelling, number }, text[end..])
 }
 
-// Whether a word with no star or one can have this spelling.
+// Whether a word can have this spelling. `stars` is 1 for a common command, and otherwise 0.
 pub spec fn is_spelling(spelling: [u8], stars: Int) -> Bool {
   (stars == 0 or (stars == 1 and spelling.first() == '*'))
     and spelling.get(stars) is some('A'..='Z' | 'a'..='z')

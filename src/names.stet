@@ -78,7 +78,6 @@ pub fn Name.short_path(self, numbers: [Int]) -> List<Word> {
   for depth, keyword in @keywords {
     invariant path.size == depth and used == @keywords[..depth].count(each => each.is_numbered)
     invariant used <= numbers.size and path.filter_map(word => word.number) == numbers[..used]
-    invariant every word in path { (word.number else 0) >= 0 }
     invariant every done in 0..depth {
       path[done].spelling == keywords.short_spelling(@keywords[done].spelling)
         and @keywords[done].is_numbered == (path[done].number is not none)

@@ -133,6 +133,7 @@ export fn Tree.new(declarations: [Declaration]) -> Tree fails TreeError {
 
   var tree = Tree { commands: Map(), branches: Map() }
   for index, declaration in declarations {
+    // Each pass adds its declaration at the end, and replaces none.
     invariant identical(tree.declarations(), declarations[..index])
 
     tree.declare(declaration) catch problem { fail TreeError { problem, declaration: index } }
@@ -191,9 +192,6 @@ pub fn Tree.path_to(self, command: Command) -> List<Word> fails Problem {
 
   position = @position(command.name) else fail :unknown_command
   declaration = @commands.value_at(position)
-  prove every _, other in @commands {
-    if other.name == command.name { identical(other, declaration) }
-  }
 
   declaration.check_shape(command.numbers, command.values.size)
   for index, parameter in declaration.parameters { parameter.check(command.values[index]) }

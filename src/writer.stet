@@ -4,7 +4,6 @@ part proofs/writer
 import ./branch { Header, Word, branch_after }
 import ./commands { Command }
 import ./grammar { Phrase, fits }
-import ./names { Name }
 import ./parameters { Parameter, Value, permits }
 import ./parser { implied_path, inherited, is_meant, is_starred, means }
 import ./problems { BatchError, Problem }

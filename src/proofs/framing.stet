@@ -10,7 +10,6 @@ proof fn end_is_final(bytes: [u8], more: [u8], open_quote: u8?) {
   }
 
   if bytes.size > 0 {
-    prove (bytes + more)[1..] == bytes[1..] + more
     end_is_final(bytes[1..], more, none)
     end_is_final(bytes[1..], more, open_quote)
     end_is_final(bytes[1..], more, bytes[0])
@@ -97,7 +96,6 @@ proof fn passes_tokens(text: [u8]) {
   if grammar.token(text) is some((_, rest)) {
     passes_blanks(rest)
     if grammar.after(',', grammar.after_blanks(rest)) is some(next) {
-      passes_blanks(next)
       passes_tokens(grammar.after_blanks(next))
     }
   }
@@ -132,7 +130,6 @@ proof fn passes_items(text: [u8]) {
   if grammar.bare(text) is some((_, rest)) {
     passes_blanks(rest)
     if grammar.after(',', grammar.after_blanks(rest)) is some(next) {
-      passes_blanks(next)
       passes_items(grammar.after_blanks(next))
     }
   }

@@ -83,16 +83,12 @@ pub proof fn value_reads_back(text: [u8], parameter: Parameter, value: Value, re
 
 proof fn integer_reads_back(n: Int) {
   claim is_bare(signed_decimal(n)) and parsed_int(signed_decimal(n)) == n
-
-  int_reads_back(n, 0)
 }
 
 proof fn bare_reads_back(text: [u8], word: [u8], rest: [u8]) {
   require is_split(text, word, rest), is_bare(word)
   claim grammar.bare(text) == (word, rest)
   claim grammar.token(text) is some((:bare(found), left)) and found == word and left == rest
-
-  skip_to_in_is(text, 0, grammar.punctuation, word.size)
 }
 
 proof fn text_reads_back(text: [u8], bytes: [u8], rest: [u8]) {
@@ -100,7 +96,6 @@ proof fn text_reads_back(text: [u8], bytes: [u8], rest: [u8]) {
   claim grammar.token(text) is some((:quoted(found), left)) and found == bytes and left == rest
 
   quote = quote_for(bytes)
-  prove text[1..] == bytes.replace([quote], [quote, quote]) + [quote] + rest
   doubled_reads_back(bytes, quote, rest)
 }
 
@@ -129,9 +124,6 @@ proof fn binary_reads_back(text: [u8], bytes: [u8], rest: [u8]) {
   size = signed_decimal(bytes.size)
   number_reads_back(bytes.size, 0)
   prove 1 <= size.size <= 9
-  prove signed_decimal(size.size) is [width] and width == '0' + size.size
-  prove text[2..2 + size.size] == size
-  prove grammar.block_prefix(text) == (2 + size.size, bytes.size)
 }
 
 proof fn list_reads_back(text: [u8], items: [[u8]], rest: [u8]) {

@@ -98,7 +98,6 @@ proof fn path_is_implied(tree: Tree, phrases: [Phrase], steps: [Step], index: In
   claim inherited(phrases, index) == steps[index].branch
     and implied_path(phrases, index) == steps[index].path
 
-  unfold are_linked(steps)
   if index > 0 { path_is_implied(tree, phrases, steps, index - 1) }
 }
 
@@ -136,23 +135,7 @@ proof fn step_reads_back(tree: Tree, text: [u8], step: Step, rest: [u8]) {
     each => each.key.is_typed_as(step.path, is_query) and each.value.allows(step.command)
   ) is some(entry) {
     phrase_reads_back(text, step.header, step.command, entry.value.parameters, rest)
-    if grammar.phrase(text) is some((phrase, _)) {
-      is_meant_by(tree, entry.key, step.path, phrase, step.command)
-    }
   }
-}
-
-proof fn is_meant_by(tree: Tree, name: Name, path: [Word], phrase: Phrase, command: Command) {
-  require command.numbers == path.filter_map(word => word.number),
-    command.values.size == phrase.tokens.size
-  require name.is_typed_as(path, phrase.is_query)
-  require tree.commands.get(name) is some(declaration)
-    and declaration.allows(command)
-    and every index, value in command.values {
-      denotes(phrase.tokens[index], declaration.parameters[index], value)
-    }
-
-  claim is_meant(tree, path, phrase, command)
 }
 
 spec fn ends_phrase(rest: [u8]) -> Bool { rest.first() is some(';' | '\n') }
@@ -256,7 +239,4 @@ proof fn word_reads_back(text: [u8], word: Word, stars: Int, rest: [u8]) {
     number_reads_back(number, 0)
     prove text[word.spelling.size..end] == signed_decimal(number)
   }
-
-  skip_is(text, stars, grammar.word_bytes, end)
-  prove text[..end].trim_end_chars(grammar.digits) == word.spelling
 }
