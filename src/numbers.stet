@@ -27,6 +27,11 @@ pub fn read_number(text: [u8], units: [Unit]) -> F64 fails Problem {
   exponent = rest[..exponent_size(rest)]
   power = power_of(rest[exponent.size..].trim_start(), units)
 
+  // Every written number is read back this way, so it's worth not building another text.
+  if power == 0 {
+    return text[..mantissa.size + exponent.size].to_float() else fail :out_of_range
+  }
+
   // The unit is applied to the exponent, since multiplying would round twice, and could put `9um`
   // over a limit of 0.009. No unit makes a difference to an exponent that's too large for an Int.
   typed = if exponent.is_empty() { 0 } else { exponent[1..].to_int() }
