@@ -45,6 +45,7 @@ apart from the first two choices here.
 - A binary value has at most 999,999,999 bytes. The form with no size, `#0`, is refused.
 - Outside quotes, a binary value's size is believed even in an invalid line. A newline ends an
   unclosed quote.
+- A keyword's number that doesn't fit in an `int64_t` makes its line malformed.
 - If a line has several faults, one in its syntax is reported before the first of the others.
 - `write` uses short spellings and no units, and keeps every bit of a number. It never splits a
   command, and returns no lines if any command is invalid or too long for a line.

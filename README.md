@@ -87,19 +87,39 @@ so limit your receive buffer.
 [NOTES.md](NOTES.md) has the finer points.
 
 ## What's proved
-- **A line is returned whole or not at all,** with one command for each that it was split into. Each
-  is a declared command, with keyword numbers and values of the declared types and within their limits.
+The syntax is stated in [src/grammar.stet](src/grammar.stet), apart from the code that reads it. A line
+that follows it is *well formed*. These hold for every tree, line and batch:
+
+- **A line is returned whole or not at all,** with one command for each that its bytes spell. Each is
+  a declared command, with the values that were typed, of the declared types and within their limits.
 - **Each command is the one that its implied path names,** with the axis numbers from that path.
+- **Every well-formed line of valid commands is accepted.**
 - **An accepted tree has no clashes.** It holds every declaration. Every spelling of a declared name
   finds that declaration and no other, and no word means two of a parameter's choices.
-- **No bytes make `parse` or `line_size` panic or loop forever,** as long as memory lasts.
-- **No written line is over the limit.**
+- **`line_size` ends a well-formed line where `parse` does,** however it arrives, and so never inside
+  one of its binary values. A malformed line with a `#` before a digit always gives `line_end_unknown`.
+- **Written lines read back as the batch,** in order and bit for bit, when each is parsed alone. No
+  line is over the limit.
+- **`write` only refuses a command** that's invalid, is too long for a line of its own as `write`
+  spells it, or has a number that fails the check below.
+- **No input makes `Tree_new`, `line_size`, `parse` or `write` panic or loop forever,** apart from the
+  aborts under "Call it".
 
-**Checked on every call:** before `write` returns, it finds each line's end, parses each line alone,
-and compares the commands with the batch. It's proved that no lines are returned without passing that
-check. A mismatch would be a bug in the library, and would abort the call.
+**Where the proofs stop.** They say nothing of how a decimal number becomes a double, and take
+`read_number` as the rule for which numbers and units are valid, and what they stand for. They can't
+know what a sender meant, so a missing quote or a wrong size that leaves a line well formed is taken as
+typed. They don't cover C, so closing the connection after `line_end_unknown` is up to your daemon.
 
-**Only tested:** which spellings a keyword has, how names and lines are split, what value a number,
-a unit or other typed text stands for, and where a line ends in a stream. So is that valid trees,
-lines and batches are accepted, that `write` uses the fewest lines, which problem is reported, and the
-C callers. Trees and branches are compared with a plain model, and batches are generated.
+**Checked on every call:** `write` reads back the text of each double, and compares the bits. The proof
+that lines read back rests on that check. A mismatch would be a bug in the library, and would refuse
+the batch with `unwritable_number`.
+
+**Only tested:**
+- What a number and its unit stand for, and that every finite double can be written. Both are compared
+  with C's `strtod`.
+- That valid trees are accepted, and that malformed names, empty ranges and bad units are refused.
+- That `write` uses the fewest lines and short values.
+- Which problem and offset are reported otherwise.
+- That the grammar is the syntax described above. A plain model generates trees with every kind of
+  name and parameter, and lines for them, which are parsed, written and read back.
+- The C callers, threads, and large inputs.
