@@ -118,6 +118,7 @@ the batch with `unwritable_number`.
 - What a number and its unit stand for, and that every finite double can be written. Both are compared
   with C's `strtod`.
 - That valid trees are accepted, and that malformed names, empty ranges and bad units are refused.
+- That a declared name is split at its `:` and `#`. It's proved that the parts spell the name.
 - That `write` uses the fewest lines and short values.
 - Which problem and offset are reported otherwise.
 - That the grammar is the syntax described above. A plain model generates trees with every kind of
