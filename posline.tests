@@ -326,3 +326,8 @@ test "no slip earlier in its line gets a binary value's bytes run" {
     }
   }
 }
+
+test "a binary value that closes a forgotten quote isn't run after its line is refused" {
+  stream = concat(["SCAN:NAME 'a;TABL #216", [0xff], "'\nAXIS1:POS 40\n\n"])
+  expect commands_run(stage_tree(), stream) == []
+}

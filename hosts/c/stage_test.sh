@@ -33,6 +33,9 @@ printf 'SCAN:NAME "a;TABL #214\nAXIS1:POS 40\n\nAXIS1:POS?\n' |
 printf 'SCAN:TABL #11ab\nAXIS1:POS 40\n\nAXIS1:POS?\n' |
   check "nor is the rest of one whose size is wrong" "error at column 15: $lost"
 
+printf 'SCAN:NAME "a;TABL #216\377"\nAXIS1:POS 40\n\nAXIS1:POS?\n' |
+  check "nor is one that happens to close the quote" "error at column 1: $lost"
+
 printf 'SCAN:NAME "a\nSCAN:TABEL #214\nAXIS1:POS 40\n\nAXIS1:POS?\n' |
   check "other mistakes keep the connection" \
     "error at column 11: this isn't the form of a command\nerror at column 1: no such command in this branch\n0\nexit 0"
