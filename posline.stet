@@ -30,6 +30,16 @@ export fn parse(tree: Tree, line: [u8]) -> List<Command> fails LineError {
     fails LineError { problem: :line_end_unknown, .. }
   }
 
+  // If it's told to read on after a refusal, no binary value goes on past this line, wherever the
+  // sender meant one to start.
+  claim if fails error and error.problem != :line_end_unknown {
+    every at in 0..line.size {
+      if grammar.block_prefix(line[at..]) is some((start, size)) {
+        at + start + size <= line.size - Int(line.last() == '\n')
+      }
+    }
+  }
+
   claim never panics
   claim terminates
 

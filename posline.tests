@@ -331,3 +331,22 @@ test "a binary value that closes a forgotten quote isn't run after its line is r
   stream = concat(["SCAN:NAME 'a;TABL #216", [0xff], "'\nAXIS1:POS 40\n\n"])
   expect commands_run(stage_tree(), stream) == []
 }
+
+test "no value's bytes are run after a refusal, whatever they are and whatever came before" {
+  tree = stage_tree()
+  before = each("SCAN:NAME ", "SCAN:TABL ", "SCAN:NAMF ", "AXIS1:POS 51;:SCAN:NAME ")
+    + each("", "'", "\"", "(", "'a;TABL ", "\"a\",\"b,", "#13")
+  pieces = ["", "'", "\"", "\0", ",", ";", ")", "x", "#11"]
+  for choice in 0..pieces.size.pow(3) {
+    start = [1, pieces.size, pieces.size.pow(2)].map(step => pieces[choice / step % pieces.size])
+    data = start.join("") + "\nAXIS1:POS 40\n"
+    stream = "{before}#2{data.size}{data}\n"
+
+    // A slip that leaves the first line valid can't be told from what the sender meant.
+    size = line_size(stream) else continue
+    _ = parse(tree, stream.bytes[..size]) catch _ {
+      expect commands_run(tree, stream) == []
+      continue
+    }
+  }
+}
