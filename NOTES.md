@@ -12,10 +12,10 @@ apart from the first two choices here.
 - **Is a keyword that isn't in the inherited branch tried from the root?** No. `AXIS1:POS 1;AXIS2:POS 2`
   is refused, and has to be written with `;:AXIS2`.
 - **Does the line limit count the newline?** Yes, so it can be the size of the receiver's buffer.
-- **May a malformed line cost the sender its connection?** Yes, if it has a `#` before a digit. After
-  an unclosed quote or a wrong size, nothing says where a binary value ends, and a guess could break
-  rule 7. A slip that leaves the line well formed can't be seen: `NAME "a;TABL #215"` holds a text,
-  even if its last quote was meant as the first byte of a binary value.
+- **May an invalid line cost the sender its connection?** Yes, in two cases, since a guess at where a
+  binary value ends could break rule 7. One is a malformed line with a `#` before a digit, such as
+  `AXIS#1:POS 1`. The other is any refused line in which a binary size, even between quotes, would run
+  past the end, such as `SCAN:NAMF "sample #15"`. The alternative is to read on, and risk running data.
 
 ## Rules that must always hold
 1. If any command in my line is invalid, none of the line is run.

@@ -58,8 +58,8 @@ int main(void) {
 | `posline_Problem_message`, `posline_TreeProblem_message` | Put a problem into words. |
 
 **Close the connection if `posline_parse` fails with `posline_Problem_line_end_unknown`,** as stage.c
-does. That line is malformed and has a `#` before a digit, as in `SCAN:NAME "a;TABL #214`, so what
-follows may be the rest of a binary value, and mustn't be run. After any other problem, read on.
+does. That line is invalid and may end inside a binary value, as `SCAN:NAME "a;TABL #214` does, so
+what follows mustn't be run. After any other problem, read on.
 
 Free each `ok` with its `posline_drop_` function. Failures own nothing, and no text ends in a zero
 byte. The process aborts if memory runs out, or if a name, a unit or a choice that C passes isn't
@@ -98,6 +98,8 @@ that follows it is *well formed*. These hold for every tree, line and batch:
   finds that declaration and no other, and no word means two of a parameter's choices.
 - **`line_size` ends a well-formed line where `parse` does,** however it arrives, and so never inside
   one of its binary values. A malformed line with a `#` before a digit always gives `line_end_unknown`.
+- **After any other problem, no binary value goes on past the line,** even one that a forgotten quote
+  has hidden, if its size was typed correctly.
 - **Written lines read back as the batch,** in order and bit for bit, when each is parsed alone. No
   line is over the limit.
 - **`write` only refuses a command** that's invalid, is too long for a line of its own as `write`
@@ -107,8 +109,9 @@ that follows it is *well formed*. These hold for every tree, line and batch:
 
 **Where the proofs stop.** They say nothing of how a decimal number becomes a double, and take
 `read_number` as the rule for which numbers and units are valid, and what they stand for. They can't
-know what a sender meant, so a missing quote or a wrong size that leaves a line well formed is taken as
-typed. They don't cover C, so closing the connection after `line_end_unknown` is up to your daemon.
+know what a sender meant, so a missing quote that leaves a line valid, or a wrong size that leaves it
+well formed, is taken as typed. They don't cover C, so closing the connection after `line_end_unknown`
+is up to your daemon.
 
 **Checked on every call:** `write` reads back the text of each double, and compares the bits. The proof
 that lines read back rests on that check. A mismatch would be a bug in the library, and would refuse

@@ -6,7 +6,7 @@ must only panic explicitly
 
 import ./src/branch { Word, branch_after }
 import ./src/commands { Command }
-import ./src/framing { ends_where_the_grammar_does, line_size, may_hold_binary }
+import ./src/framing { ends_where_the_grammar_does, line_size, may_end_in_binary, may_hold_binary }
 import ./src/grammar
 import ./src/parser { implied_path, inherited, is_meant, means, read_command }
 import ./src/problems { BatchError, LineError }
@@ -69,7 +69,15 @@ export fn parse(tree: Tree, line: [u8]) -> List<Command> fails LineError {
       if means(tree, line, meant) { is_meant(tree, path, statement.phrase(), meant[index]) }
     }
 
-    commands.push(read_command(tree, path, statement))
+    command = read_command(tree, path, statement) catch error {
+      fail if may_end_in_binary(line) {
+        LineError { ..error, problem: :line_end_unknown }
+      } else {
+        error
+      }
+    }
+
+    commands.push(command)
     branch = branch_after(branch, path)
   }
 

@@ -79,6 +79,15 @@ pub fn may_hold_binary(line: [u8]) -> Bool {
   any at in 1..line.size { line[at - 1] == '#' and line[at].is_digit() }
 }
 
+// Whether a binary value that started anywhere in `line`, even between quotes, would take in its
+// end. A forgotten quote can hide one in a well-formed line, if one of its bytes closes that quote.
+pub fn may_end_in_binary(line: [u8]) -> Bool {
+  end = line.size - Int(line.last() == '\n')
+  any at in 0..line.size {
+    block_prefix(line[at..]) is some((prefix_size, size)) and prefix_size + size > end - at
+  }
+}
+
 // This may be more than has arrived. A `#` that starts no binary value is just one byte.
 fn block_size(bytes: [u8]) -> Size {
   (prefix_size, size) = block_prefix(bytes) else return 1

@@ -99,6 +99,16 @@ test refusal {
   "SCAN:TABL #0"             => (:line_end_unknown, 10)
 }
 
+test "a well-formed line only costs the connection if a size in it runs past its end" {
+  ending = each("", "\n")
+  expect refusal("SCAN:NAME 'a #12';GO{ending}") == (:unknown_command, 18)
+  expect refusal("SCAN:NAMF 'sample #3'{ending}") == (:unknown_command, 0)
+  expect refusal("SCAN:TABEL #13a\nb{ending}") == (:unknown_command, 0)
+  expect refusal("SCAN:NAMF '#12a'{ending}") == (:unknown_command, 0)
+  expect refusal("SCAN:NAMF '#13a'{ending}") == (:line_end_unknown, 0)
+  expect refusal("SCAN:NAME '#13a'{ending}") is none
+}
+
 test "a text has to be UTF-8" {
   expect refusal(concat(["SCAN:NAME '", [0xff], "'"])) == (:bad_text, 10)
 }

@@ -12,7 +12,7 @@ pub table Problem    | wording: Str {
   too_large          | "a list, a text or a binary value is too large"
   over_line_limit    | "a command doesn't fit on a line by itself"
   // The bytes after this line may be the rest of a binary value. Close the connection.
-  line_end_unknown   | "the line is malformed, so the end of its binary value can't be found"
+  line_end_unknown   | "the line is invalid, and may end inside a binary value"
   // This would be a bug in the library, and no number is known to cause it.
   unwritable_number  | "a number wouldn't read back exactly"
 }

@@ -26,7 +26,7 @@ printf 'AXIS2:POS 250um\r\nPOS?\r\naxis2:position?\r\n' |
 { printf 'SCAN:TABL #214\000\nAXIS1:'; sleep 0.1; printf 'POS 9\n;POIN (1,2um)\nAXIS1:POS?\n'; } |
   check "a binary value is only data, even in two pieces" 'loaded 14 bytes\nloaded 2 points\n0\nexit 0'
 
-lost="the line is malformed, so the end of its binary value can't be found\nclosing: the next line can't be found\nexit 1"
+lost="the line is invalid, and may end inside a binary value\nclosing: the next line can't be found\nexit 1"
 printf 'SCAN:NAME "a;TABL #214\nAXIS1:POS 40\n\nAXIS1:POS?\n' |
   check "a binary value isn't run after an unclosed quote" "error at column 11: $lost"
 
