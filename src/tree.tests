@@ -68,6 +68,11 @@ test problem_with {
   :choice(["STEP", "FLY", "STEPwise"])           => :clashing_choices
 }
 
+test "a range from infinity to infinity is empty" {
+  quantity = Quantity { min: F64.infinity(), max: F64.infinity() }
+  expect problem_with(:number(quantity)) == :empty_range
+}
+
 fn problem_with_units(unit_names: [Str]) -> TreeProblem? {
   units = unit_names.map(name => Unit { name, power: 0 })
   problem_with(:number(Quantity { min: 0.0, max: 1.0, units }))
