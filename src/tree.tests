@@ -73,6 +73,20 @@ test "a range from infinity to infinity is empty" {
   expect problem_with(:number(quantity)) == :empty_range
 }
 
+test "a range of numbers is accepted just if some value could be given for it" {
+  largest = F64.max_value()
+  ends = [F64.nan(), -F64.infinity(), -largest, -1.0, -0.0, 0.0, 1.0, largest, F64.infinity()]
+  quantity = Quantity { min: each(ends), max: each(ends) }
+  has_value = ends.any(x => {
+    Parameter.number(quantity).check(:number(x)) catch _ { return false }
+    true
+  })
+
+  parameter =
+    each(Parameter.number(quantity), Parameter.numbers(NumberList { item: quantity, max_count: 1 }))
+  expect problem_with(parameter) == if has_value { none } else { some(TreeProblem.empty_range) }
+}
+
 fn problem_with_units(unit_names: [Str]) -> TreeProblem? {
   units = unit_names.map(name => Unit { name, power: 0 })
   problem_with(:number(Quantity { min: 0.0, max: 1.0, units }))
