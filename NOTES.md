@@ -38,6 +38,7 @@ apart from the first two choices here.
 - A blank line has no commands. A last semicolon is ignored, but `;;` is refused.
 - Spaces, tabs and CR are blanks, so a line ends in LF or CR LF, and never in CR alone.
 - An integer has no point, exponent or unit. There's no hexadecimal, `MIN`, `MAX`, NaN or infinity.
+- A range of numbers may have an infinite end, but has to hold a finite number.
 - A number becomes the nearest double, after its unit is applied, so one that's too small becomes 0.
 - A unit is a power of ten of the plain number. Its name has letters, `%`, `/` or characters outside
   ASCII, and after the first of those also digits and `^`. It can't start like an exponent, as `e3` does.

@@ -274,6 +274,10 @@ fn check_range(range: IntRange) fails TreeProblem {
 fn check_quantity(quantity: Quantity) fails TreeProblem {
   // This is written with `not` so that it refuses NaN too.
   if not quantity.min <= quantity.max { fail :empty_range }
+
+  // An end may be infinite, but a value can't be.
+  if quantity.min == quantity.max and not quantity.min.is_finite() { fail :empty_range }
+
   for index, unit in quantity.units {
     is_repeated = quantity.units[..index].any(earlier => earlier.name == unit.name)
     if is_repeated or not is_unit_name(unit.name) { fail :bad_units }
