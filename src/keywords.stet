@@ -25,6 +25,12 @@ pub fn is_keyword(text: [u8]) -> Bool {
 
 // Whether typing `word` means `keyword`.
 pub fn answers_to(keyword: [u8], word: [u8]) -> Bool {
+  // Either spelling will do, in any case, and no other word will.
+  claim result == any spelling in [keyword, short_spelling(keyword)] {
+    word.size == spelling.size
+      and every at in 0..word.size { word[at].lower_ascii() == spelling[at].lower_ascii() }
+  }
+
   word.equals_no_case_ascii(keyword) or word.equals_no_case_ascii(short_spelling(keyword))
 }
 
