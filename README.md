@@ -62,9 +62,12 @@ does. That line is invalid and may end inside a binary value, as `SCAN:NAME "a;T
 what follows mustn't be run. After any other problem, read on.
 
 Free each `ok` with its `posline_drop_` function. Failures own nothing, and no text ends in a zero
-byte. The process aborts if memory runs out, or if a name, a unit or a choice that C passes isn't
-UTF-8, unless the call is inside `posline_TRY`. Parsing can take over 100 times a line's size in memory,
-so limit your receive buffer.
+byte. The process aborts if memory runs out, if a name, a unit or a choice that C passes isn't UTF-8,
+or if a `kind` or a problem isn't one of the header's, unless the call is inside `posline_TRY`.
+
+**Limit your receive buffer,** since parsing can take 160 times a line's size in memory. If the buffer
+has to be large, for binary values, call `posline_parse` inside `posline_TRY`, with a new `posline_Heap`
+that has a `limit`, and free the commands with the same heap. hosts/c/library_test.c shows how.
 
 ## The lines
 - `POSition` is typed as `POS` or `POSITION`, in any case. `AXIS#` is typed with a number, as in `AXIS2`.

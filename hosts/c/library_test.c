@@ -162,6 +162,23 @@ static void test_large_inputs(void) {
   expect_long_line_reads_back("SCAN:TABL #850000000", "\n;'#\"", 10000000, "\n");
 }
 
+static void test_a_heap_limit_stops_only_the_line_that_passes_it(void) {
+  static uint8_t flood[1 << 20];
+  for (size_t i = 0; i < sizeof flood; i++) flood[i] = "A;"[i % 2];
+
+  posline_CommandListOrLineError commands;
+  posline_Heap heap = {.limit = 4 * sizeof flood};
+  EXPECT(posline_TRY(&heap, commands = posline_parse(&tree, (posline_Bytes){flood, sizeof flood})) == posline_OUT_OF_MEMORY);
+
+  // A binary value of the same size fits, and the tree is unharmed.
+  int prefix_size = sprintf((char *)flood, "SCAN:TABL #71000000");
+  posline_Bytes upload = {flood, prefix_size + 1000000};
+  heap = (posline_Heap){.limit = 4 * sizeof flood};
+  EXPECT(posline_TRY(&heap, commands = posline_parse(&tree, upload)) == posline_RETURNED);
+  EXPECT(commands.kind == posline_CommandListOrLineError_ok && commands.ok.data[0].values.data[0].binary.size == 1000000);
+  EXPECT(posline_TRY(&heap, posline_drop_CommandList(&commands.ok)) == posline_RETURNED);
+}
+
 int main(void) {
   posline_TreeOrTreeError made = posline_Tree_new((posline_DeclarationSlice){declarations, COUNT(declarations)});
   EXPECT(made.kind == posline_TreeOrTreeError_ok);
@@ -173,5 +190,6 @@ int main(void) {
   test_numbers_against_strtod();
   test_threads_share_a_tree();
   test_large_inputs();
+  test_a_heap_limit_stops_only_the_line_that_passes_it();
   posline_drop_Tree(&tree);
 }
