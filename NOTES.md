@@ -16,6 +16,20 @@ apart from the first two choices here.
   binary value ends could break rule 7. One is a malformed line with a `#` before a digit, such as
   `AXIS#1:POS 1`. The other is any refused line in which a binary size, even between quotes, would run
   past the end, such as `SCAN:NAMF "sample #15"`. The alternative is to read on, and risk running data.
+- **May a slip that can't be seen get data run as commands?** Yes, since a line is taken as typed.
+  `NAME "a;TABL #215"` is a valid text, even if its last quote was meant as a binary value's first byte.
+  A size that's too small is believed, so the lines after `TABL #11a,b` are run, though it's refused.
+  So are those after `TABL # 214` or `TABL #(14)`, which have no size. Closing the connection after
+  every refusal would stop these three, but not a slip that leaves its line valid.
+- **May a size in an invalid line swallow the lines after it?** Yes. `SCAN:NAME run #3500`, with no
+  quotes, waits for 500 more bytes, so a `STOP` that's sent next is neither run nor answered. The library
+  has no clock. A daemon can close a connection whose line stays unfinished, which stage.c doesn't do.
+- **Should the library limit the work that one line causes?** It doesn't, and leaves that to the daemon.
+  A line can take 160 times its size in memory, so rule 7 needs one of README.md's limits. `line_size`
+  starts again on each call, so 64 KB of `#` that arrives a byte at a time takes 15 s of CPU. The
+  alternatives are a limit on a line's commands, and a `line_size` that resumes. Both change the C API.
+- **Should a name, a unit or a choice that isn't UTF-8 be refused?** It aborts the process, since it
+  comes from the daemon's own code. Refusing it would mean passing each as bytes, as a text value is.
 
 ## Rules that must always hold
 1. If any command in my line is invalid, none of the line is run.

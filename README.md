@@ -102,7 +102,7 @@ that follows it is *well formed*. These hold for every tree, line and batch:
 - **`line_size` ends a well-formed line where `parse` does,** however it arrives, and so never inside
   one of its binary values. A malformed line with a `#` before a digit always gives `line_end_unknown`.
 - **After any other problem, no binary value goes on past the line,** even one that a forgotten quote
-  has hidden, if its size was typed correctly.
+  has hidden, if its `#` and its size were typed correctly.
 - **Written lines read back as the batch,** in order and bit for bit, when each is parsed alone. No
   line is over the limit.
 - **`write` only refuses a command** that's invalid, is too long for a line of its own as `write`
@@ -126,7 +126,8 @@ the batch with `unwritable_number`.
 - That valid trees are accepted, and that malformed names, empty ranges and bad units are refused.
 - That a declared name is split at its `:` and `#`. It's proved that the parts spell the name.
 - That `write` uses the fewest lines and short values.
-- Which problem and offset are reported otherwise.
+- That `line_end_unknown` is given for no reason but those in NOTES.md, and which problem, offset or
+  command is reported otherwise.
 - That the grammar is the syntax described above. A plain model generates trees with every kind of
   name and parameter, and lines for them, which are parsed, written and read back.
 - The C callers, threads, and large inputs.
