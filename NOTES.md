@@ -14,8 +14,9 @@ apart from the first two choices here.
 - **Does the line limit count the newline?** Yes, so it can be the size of the receiver's buffer.
 - **May an invalid line cost the sender its connection?** Yes, in two cases, since a guess at where a
   binary value ends could break rule 7. One is a malformed line with a `#` before a digit, such as
-  `AXIS#1:POS 1`. The other is any refused line in which a binary size, even between quotes, would run
-  past the end, such as `SCAN:NAMF "sample #15"`. The alternative is to read on, and risk running data.
+  `AXIS#1:POS 1`. The other is a refused line whose text may hide a binary value (see README.md), such
+  as `SCAN:NAMF "#15"` or `SCAN:NAMF "Fe, sample #15"`. The alternative is to read on, and risk
+  running data.
 - **May a slip that can't be seen get data run as commands?** Yes, since a line is taken as typed.
   `NAME "a;TABL #215"` is a valid text, even if its last quote was meant as a binary value's first byte.
   A size that's too small is believed, so the lines after `TABL #11a,b` are run, though it's refused.

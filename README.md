@@ -101,8 +101,8 @@ that follows it is *well formed*. These hold for every tree, line and batch:
   finds that declaration and no other, and no word means two of a parameter's choices.
 - **`line_size` ends a well-formed line where `parse` does,** however it arrives, and so never inside
   one of its binary values. A malformed line with a `#` before a digit always gives `line_end_unknown`.
-- **After any other problem, no binary value goes on past the line,** even one that a forgotten quote
-  has hidden, if its `#` and its size were typed correctly.
+- **So does a refused line whose text may hide a binary value,** as in `SCAN:NAMF "a;TABL #215"`: the
+  text starts with a size, or has one after a `;` or a `,`, and ends before that value would.
 - **Written lines read back as the batch,** in order and bit for bit, when each is parsed alone. No
   line is over the limit.
 - **`write` only refuses a command** that's invalid, is too long for a line of its own as `write`
@@ -126,8 +126,8 @@ the batch with `unwritable_number`.
 - That valid trees are accepted, and that malformed names, empty ranges and bad units are refused.
 - That a declared name is split at its `:` and `#`. It's proved that the parts spell the name.
 - That `write` uses the fewest lines and short values.
-- That `line_end_unknown` is given for no reason but those in NOTES.md, and which problem, offset or
-  command is reported otherwise.
+- That the two cases of `line_end_unknown` above catch a forgotten closing quote in a refused line.
+- That it's given for no other reason, and which problem, offset or command is reported otherwise.
 - That the grammar is the syntax described above. A plain model generates trees with every kind of
   name and parameter, and lines for them, which are parsed, written and read back.
 - The C callers, threads, and large inputs.

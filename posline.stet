@@ -6,7 +6,9 @@ must only panic explicitly
 
 import ./src/branch { Word, branch_after }
 import ./src/commands { Command }
-import ./src/framing { ends_where_the_grammar_does, line_size, may_end_in_binary, may_hold_binary }
+import ./src/framing {
+  ends_where_the_grammar_does, holds_its_values, line_size, may_hide_binary, may_hold_binary,
+}
 import ./src/grammar
 import ./src/parser { implied_path, inherited, is_meant, means, read_command }
 import ./src/problems { BatchError, LineError }
@@ -30,12 +32,13 @@ export fn parse(tree: Tree, line: [u8]) -> List<Command> fails LineError {
     fails LineError { problem: :line_end_unknown, .. }
   }
 
-  // If it's told to read on after a refusal, no binary value goes on past this line, wherever the
-  // sender meant one to start.
-  claim if fails error and error.problem != :line_end_unknown {
-    every at in 0..line.size {
-      if grammar.block_prefix(line[at..]) is some((start, size)) {
-        at + start + size <= line.size - Int(line.last() == '\n')
+  // If it's told to read on after a refusal, no text has swallowed the start of a binary value.
+  claim if fails error
+      and error.problem != :line_end_unknown
+      and grammar.phrases(line) is some((typed, _)) {
+    every phrase in typed {
+      every token in phrase.tokens {
+        if token is :quoted(text) { holds_its_values(text) }
       }
     }
   }
@@ -70,7 +73,7 @@ export fn parse(tree: Tree, line: [u8]) -> List<Command> fails LineError {
     }
 
     command = read_command(tree, path, statement) catch error {
-      fail if may_end_in_binary(line) {
+      fail if statements.any(each => each.arguments.any(typed => may_hide_binary(typed.token))) {
         LineError { ..error, problem: :line_end_unknown }
       } else {
         error

@@ -98,7 +98,12 @@ test "trees, inherited branches and values agree with a plain model" (seed: u64)
 
     (entry, numbers) = meaning_of(whole, entries) else {
       expect parse(tree, concat([line, header])) fails error
-        and error.problem is :unknown_command | :bad_keyword_number
+        and if has_doubtful_text(expected) {
+          error.problem == :line_end_unknown
+        } else {
+          error.problem is :unknown_command | :bad_keyword_number
+        }
+
       continue
     }
 
@@ -122,6 +127,21 @@ test "trees, inherited branches and values agree with a plain model" (seed: u64)
   limit = (expected.map(command => one_line(tree, [command]).size).max() else 0) + rng.below(30)
   stream = write(tree, expected, limit).flat_map(each => each.bytes)
   expect_identical(commands_run(tree, stream), expected)
+}
+
+// Whether a text has a binary size, first or after a separator, that asks for more than is left.
+fn has_doubtful_text(commands: [Command]) -> Bool {
+  for value in commands.flat_map(command => command.values) {
+    :text(text) = value else continue
+    for at in 0..text.size {
+      if text[at] != '#' or (at > 0 and not text[..at].any(byte => byte is ',' | ';')) { continue }
+      width = text.get(at + 1)?.to_digit(10) else continue
+      size = text.slice(at + 2, at + 2 + Int(width))?.parse_digits(10) else continue
+      if at + 2 + Int(width) + size > text.size { return true }
+    }
+  }
+
+  false
 }
 
 fn random_word(edit rng: Rng, key: Key) -> Text {
@@ -262,8 +282,9 @@ test "one invalid command, anywhere, stops its whole line" (before: Requests, af
   line.extend(":AXIS1:POS 51;")
   for request in after { line.append(rooted(tree, request)) }
 
+  is_doubtful = has_doubtful_text((before + after).map(request => request.command()))
   expect parse(tree, line) fails error
-    and error.problem == :out_of_range
+    and error.problem == (if is_doubtful { :line_end_unknown } else { :out_of_range })
     and error.offset == start + 11
 }
 

@@ -3,9 +3,10 @@
 part proofs/framing
 
 import ./grammar { fits }
-import ./syntax { block_prefix }
+import ./syntax { Token, block_prefix }
 
 const significant = ascii_set("\n\"'#")
+const separators = ascii_set(",;")
 
 // Returns the size of the first line in `received`, with its newline, or none if that line hasn't
 // all arrived. It needs no tree, and finds the end of an invalid line too, unless `parse` then
@@ -79,13 +80,30 @@ pub fn may_hold_binary(line: [u8]) -> Bool {
   any at in 1..line.size { line[at - 1] == '#' and line[at].is_digit() }
 }
 
-// Whether a binary value that started anywhere in `line`, even between quotes, would take in its
-// end. A forgotten quote can hide one in a well-formed line, if one of its bytes closes that quote.
-pub fn may_end_in_binary(line: [u8]) -> Bool {
-  end = line.size - Int(line.last() == '\n')
-  any at in 0..line.size {
-    block_prefix(line[at..]) is some((prefix_size, size)) and prefix_size + size > end - at
+// Whether a text may really hold the start of a binary value, one of whose bytes closed a quote
+// that was typed by mistake or left open. A value comes first, or after a separator, so the name
+// `sample #15` hides none.
+pub fn may_hide_binary(token: Token) -> Bool {
+  claim result == (token is :quoted(text) and not holds_its_values(text))
+
+  :quoted(text) = token else return false
+  is_cut_short(text)
+    or any at in text.find_in_or_end(separators)..text.size { is_cut_short(text[at..]) }
+}
+
+// Whether each binary value that could start in `text`, if its quotes were a slip, ends there too.
+pub spec fn holds_its_values(text: [u8]) -> Bool {
+  every at in 0..text.size {
+    if (at == 0 or any before in 0..at { text[before] is ',' | ';' })
+        and grammar.block_prefix(text[at..]) is some((start, size)) {
+      at + start + size <= text.size
+    }
   }
+}
+
+// Whether `bytes` starts with a binary value, but doesn't hold all of it.
+fn is_cut_short(bytes: [u8]) -> Bool {
+  block_prefix(bytes) is some((prefix_size, size)) and prefix_size + size > bytes.size
 }
 
 // This may be more than has arrived. A `#` that starts no binary value is just one byte.

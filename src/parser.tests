@@ -99,14 +99,14 @@ test refusal {
   "SCAN:TABL #0"             => (:line_end_unknown, 10)
 }
 
-test "a well-formed line only costs the connection if a size in it runs past its end" {
-  ending = each("", "\n")
-  expect refusal("SCAN:NAME 'a #12';GO{ending}") == (:unknown_command, 18)
-  expect refusal("SCAN:NAMF 'sample #3'{ending}") == (:unknown_command, 0)
-  expect refusal("SCAN:TABEL #13a\nb{ending}") == (:unknown_command, 0)
-  expect refusal("SCAN:NAMF '#12a'{ending}") == (:unknown_command, 0)
-  expect refusal("SCAN:NAMF '#13a'{ending}") == (:line_end_unknown, 0)
-  expect refusal("SCAN:NAME '#13a'{ending}") is none
+test "a refused line only costs the connection if a text may hide a binary value" {
+  harmless = each("'sample #15'", "'a, #3'", "'a;B #11x'", "'#11x'", "#13#19", "#16';#19'")
+  expect refusal("SCAN:NAMF {harmless}\n") == (:unknown_command, 0)
+
+  doubtful = each("'a;B #12x'", "'a, #12x'", "'#12x'")
+  expect refusal("SCAN:NAMF {doubtful}\n") == (:line_end_unknown, 0)
+  expect refusal("GO;:SCAN:NAME {doubtful}\n") == (:line_end_unknown, 0)
+  expect refusal("SCAN:NAME {doubtful}\n") is none
 }
 
 test "a text has to be UTF-8" {
