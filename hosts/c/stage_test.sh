@@ -3,15 +3,19 @@
 set -eu
 stage=$1
 
-# check WHAT EXPECTED sends its input to the daemon, and compares the replies and the exit code with
-# EXPECTED, which is a printf format.
-check() {
-  actual=$("$stage" 2>&1 && echo "exit 0" || echo "exit $?")
+run_stage() { "$stage" 2>&1 && echo "exit 0" || echo "exit $?"; }
+
+# compare WHAT EXPECTED ACTUAL, where EXPECTED is a printf format.
+compare() {
   expected=$(printf "$2")
-  [ "$actual" = "$expected" ] && return
-  printf 'FAILED: %s\nexpected:\n%s\ngot:\n%s\n' "$1" "$expected" "$actual"
+  [ "$3" = "$expected" ] && return
+  printf 'FAILED: %s\nexpected:\n%s\ngot:\n%s\n' "$1" "$expected" "$3"
   exit 1
 }
+
+# check WHAT EXPECTED sends its input to the daemon, and compares the replies and the exit code with
+# EXPECTED.
+check() { compare "$1" "$2" "$(run_stage)"; }
 
 setup='AXIS1:VEL 1;POS 0;:AXIS2:VEL 3;POS 1.5\nAXIS3:VEL 1;POS 0\n'
 printf 'AXIS2:POS 1.5mm;VEL 3\nSET?\n' | check "the spec's line moves axis 2" "${setup}exit 0"
@@ -42,3 +46,36 @@ printf 'SCAN:NAME "a\nSCAN:TABEL #214\nAXIS1:POS 40\n\nAXIS1:POS?\n' |
 
 printf 'AXIS1:POS?' | check "a line that's cut off isn't run" 'closing: the last line was cut off\nexit 1'
 printf '%65536s' '' | check "a line that fills the buffer ends the connection" 'closing: a line is too long\nexit 1'
+
+# talk WHAT EXPECTED SENDER does the same in the background, on a connection that's held open until
+# the commands in SENDER end. There, `mark` puts a time among the replies, to show when they came.
+talks=
+talk() {
+  compare "$1" "$2" "$({ eval "$3" | run_stage; } 3>&1)" &
+  talks="$talks $!"
+}
+
+send() { (printf "$1") 2>/dev/null || true; }  # The daemon may have closed.
+mark() { echo "[$1]" >&3; }
+
+unfinished='error: a line was left unfinished\nclosing: a line was left unfinished\nexit 1'
+talk "a remark that looks like a size doesn't swallow lines in silence" "[4s]\n$unfinished\n[7s]" '
+  send "AXIS1:POS 5 #3500\n"
+  for second in 1 2 3 4 5 6 7; do
+    sleep 1
+    case $second in 4 | 7) mark "${second}s" ;; esac
+    send "AXIS1:POS?\n"
+  done'
+
+talk "the line before an unfinished one is answered at once" "2\n[1s]\n[4s]\n$unfinished\n[7s]" '
+  send "AXIS1:POS 2;POS?\nAXIS1:POS 1"; sleep 1; mark 1s; sleep 3; mark 4s; sleep 3; mark 7s'
+
+talk "a connection may be idle between lines" '[6s]\n2\nexit 0' '
+  send "AXIS1:POS 2\n"; sleep 6; mark 6s; send "AXIS1:POS?\n"'
+
+talk "each line has its own time" '[3s]\nloaded 4 bytes\n[6s]\n0\n[9s]\nexit 0' '
+  send "SCAN:TABL #14ab"; sleep 3; mark 3s; send "cd\nAXIS1:PO"; sleep 3; mark 6s; send "S?\n"; sleep 3; mark 9s'
+
+status=0
+for talk in $talks; do wait "$talk" || status=1; done
+exit $status
