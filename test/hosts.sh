@@ -8,6 +8,9 @@ compile() {
   cc -O2 -Wall -Wextra -Werror -iquote dist/c "hosts/c/$1.c" dist/c/libposline.a -pthread -lm -o "dist/$1"
 }
 
+compile timing_test
+dist/timing_test
+
 compile stage
 sh hosts/c/stage_test.sh dist/stage
 
