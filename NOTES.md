@@ -24,7 +24,7 @@ apart from the first two choices here.
   every refusal would stop these three, but not a slip that leaves its line valid.
 - **May a size in an invalid line swallow the lines after it?** Yes. `SCAN:NAME run #3500`, with no
   quotes, waits for 500 more bytes, so a `STOP` that's sent next is neither run nor answered. The library
-  has no clock. A daemon can close a connection whose line stays unfinished, which stage.c doesn't do.
+  has no clock, so a daemon has to limit that wait, as stage.c does.
 - **Should the library limit the work that one line causes?** It doesn't, and leaves that to the daemon.
   A line can take 160 times its size in memory, so rule 7 needs one of README.md's limits. `line_size`
   starts again on each call, so 64 KB of `#` that arrives a byte at a time takes 15 s of CPU. The
@@ -42,6 +42,7 @@ apart from the first two choices here.
 5. Written lines read back as the same commands in the same order, and each line stands alone.
 6. No written line is longer than the limit.
 7. No bytes from a socket can crash the daemon, and the bytes inside a binary value are only data.
+8. No part of a line that was left unfinished is ever run, and its sender is told.
 
 ## Other rules
 - Two different keywords clash if they're in the same branch and share a spelling, long or short.
@@ -66,3 +67,13 @@ apart from the first two choices here.
 - `write` uses short spellings and no units, and keeps every bit of a number. It never splits a
   command, and returns no lines if any command is invalid or too long for a line.
 - A batch that takes several lines isn't all-or-nothing at the receiver. Each of its lines is.
+
+### The sample daemon
+- A line has 5 seconds to arrive whole, from when the daemon starts waiting for the rest of it. More
+  bytes of that line don't restart the time, and running or answering earlier lines doesn't use it up.
+- When the time is up, it replies `error: a line was left unfinished`, logs
+  `closing: a line was left unfinished`, and exits with 1. That goes by when the daemon sees the bytes,
+  so it also happens if the daemon was suspended past the limit.
+- A connection may be idle for ever between lines. Any byte starts a line, even a blank.
+- If the sender hangs up inside a line, or a line fills the 64 KB buffer, none of it is run. The sender
+  is told only by the connection's closing, and the reason is logged.

@@ -61,6 +61,12 @@ int main(void) {
 does. That line is invalid and may end inside a binary value, as `SCAN:NAME "a;TABL #214` does, so
 what follows mustn't be run. After any other problem, read on.
 
+**Give each line a time limit,** since the library has no clock. A stray size, as in
+`AXIS1:POS 5 #3500`, makes `posline_line_size` wait for 500 more bytes. The lines that follow are taken
+for those bytes, so an order to stop a motor would get no answer and no error. stage.c allows 5 seconds
+from when it starts waiting for the rest of a line, however many more bytes come. Then it tells the
+sender, and closes without running that line or anything after it.
+
 Free each `ok` with its `posline_drop_` function. Failures own nothing, and no text ends in a zero
 byte. The process aborts if memory runs out, if a name, a unit or a choice that C passes isn't UTF-8,
 or if a `kind` or a problem isn't one of the header's, unless the call is inside `posline_TRY`.
@@ -130,4 +136,4 @@ the batch with `unwritable_number`.
 - That it's given for no other reason, and which problem, offset or command is reported otherwise.
 - That the grammar is the syntax described above. A plain model generates trees with every kind of
   name and parameter, and lines for them, which are parsed, written and read back.
-- The C callers, threads, and large inputs.
+- The C callers, including stage.c's time limit, and threads and large inputs.

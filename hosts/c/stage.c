@@ -1,14 +1,16 @@
 // A small control daemon. Standard input and output stand in for its socket, and an array for its
 // motors.
 #include <errno.h>
+#include <poll.h>
 #include <stdio.h>
 #include <string.h>
+#include <time.h>
 #include <unistd.h>
 
 #include "literals.h"
 #include "posline.h"
 
-enum { AXIS_COUNT = 3, REPLY_LIMIT = 48, RECEIVE_LIMIT = 1 << 16 };
+enum { AXIS_COUNT = 3, REPLY_LIMIT = 48, RECEIVE_LIMIT = 1 << 16, LINE_TIME_LIMIT_MS = 5000 };
 
 #define AXES LIST(posline_IntRange, {.min = 1, .max = AXIS_COUNT})
 #define UNITS(whole, thousandth) LIST(posline_Unit, {TEXT(whole), 0}, {TEXT(thousandth), -3})
@@ -101,19 +103,42 @@ static bool handle_line(const posline_Tree *tree, posline_Bytes line) {
   return true;
 }
 
+static int64_t now_ms(void) {
+  struct timespec now;
+  clock_gettime(CLOCK_MONOTONIC, &now);
+  return (int64_t)now.tv_sec * 1000 + now.tv_nsec / 1000000;
+}
+
+// Waits for something to read. Returns 1 if it came before the deadline, 0 if not, or -1 with errno.
+static int wait_for_input(int socket, int64_t deadline) {
+  int64_t left = deadline - now_ms();
+  if (left <= 0) return 0;
+  int ready = poll(&(struct pollfd){.fd = socket, .events = POLLIN}, 1, (int)left);
+  return now_ms() < deadline ? ready : 0;
+}
+
 // Handles lines until the peer closes the connection. Returns what went wrong, or NULL.
 static const char *serve(const posline_Tree *tree, int socket) {
   static uint8_t buffer[RECEIVE_LIMIT];
   size_t size = 0;
+  int64_t deadline = 0;  // For the unfinished line in the buffer, if there is one.
 
   // Dropping a full buffer and reading on could run the rest of a binary value as commands.
   while (size < sizeof buffer) {
-    ssize_t received = read(socket, buffer + size, sizeof buffer - size);
+    // Without a limit, a stray size such as `#3500` would swallow the next lines in silence.
+    int ready = size == 0 ? 1 : wait_for_input(socket, deadline);
+    if (ready == 0) {
+      printf("error: a line was left unfinished\n");
+      return "a line was left unfinished";
+    }
+
+    ssize_t received = ready < 0 ? -1 : read(socket, buffer + size, sizeof buffer - size);
     if (received < 0 && errno == EINTR) continue;
     if (received < 0) return strerror(errno);
 
     // A line that was cut off isn't run, since its `POS 1` may be the start of `POS 15`.
     if (received == 0) return size == 0 ? NULL : "the last line was cut off";
+    bool was_idle = size == 0;
     size += received;
 
     size_t done = 0;
@@ -126,6 +151,9 @@ static const char *serve(const posline_Tree *tree, int socket) {
     fflush(stdout);
     size -= done;
     memmove(buffer, buffer + done, size);
+
+    // A new line's time starts here, once the lines before it have been run and answered.
+    if (was_idle || done > 0) deadline = now_ms() + LINE_TIME_LIMIT_MS;
   }
 
   return "a line is too long";
