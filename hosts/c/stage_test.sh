@@ -30,15 +30,19 @@ printf 'AXIS2:POS 250um\r\nPOS?\r\naxis2:position?\r\n' |
 { printf 'SCAN:TABL #214\000\nAXIS1:'; sleep 0.1; printf 'POS 9\n;POIN (1,2um)\nAXIS1:POS?\n'; } |
   check "a binary value is only data, even in two pieces" 'loaded 14 bytes\nloaded 2 points\n0\nexit 0'
 
-lost="the line is invalid, and may end inside a binary value\nclosing: the next line can't be found\nexit 1"
+malformed="this isn't the form of a command"
+lost="(the line is invalid, and may end inside a binary value)\nclosing: the next line can't be found\nexit 1"
+printf 'AXIS#1:POS 1\nAXIS1:POS?\n' |
+  check "a line that costs the connection says what was wrong" "error at column 5: $malformed $lost"
+
 printf 'SCAN:NAME "a;TABL #214\nAXIS1:POS 40\n\nAXIS1:POS?\n' |
-  check "a binary value isn't run after an unclosed quote" "error at column 11: $lost"
+  check "a binary value isn't run after an unclosed quote" "error at column 11: $malformed $lost"
 
 printf 'SCAN:TABL #11ab\nAXIS1:POS 40\n\nAXIS1:POS?\n' |
-  check "nor is the rest of one whose size is wrong" "error at column 15: $lost"
+  check "nor is the rest of one whose size is wrong" "error at column 15: $malformed $lost"
 
 printf 'SCAN:NAME "a;TABL #216\377"\nAXIS1:POS 40\n\nAXIS1:POS?\n' |
-  check "nor is one that happens to close the quote" "error at column 1: $lost"
+  check "nor is one that happens to close the quote" "error at column 1: no such command in this branch $lost"
 
 printf 'SCAN:NAME "a\nSCAN:TABEL #214\nAXIS1:POS 40\n\nAXIS1:POS?\n' |
   check "other mistakes keep the connection" \
