@@ -43,15 +43,26 @@ export fn parse(tree: Tree, line: [u8]) -> List<Command> fails LineError {
     }
   }
 
+  // A refusal always names a mistake, and only `line_end_unknown` is ever reported in its place.
+  claim if fails error {
+    error.found != :line_end_unknown
+      and (error.problem == error.found or error.problem == :line_end_unknown)
+  }
+
+  // The sender isn't sent looking for the wrong kind of mistake.
+  claim if fails error {
+    if grammar.phrases(line) is none {
+      error.found is :bad_syntax | :bad_keyword_number
+    } else {
+      error.found != :bad_syntax
+    }
+  }
+
   claim never panics
   claim terminates
 
-  statements = read_line(line) catch error {
-    fail if may_hold_binary(line) {
-      LineError { ..error, problem: :line_end_unknown }
-    } else {
-      error
-    }
+  statements = read_line(line) catch mistake {
+    fail mistake.refusal(is_end_unknown: may_hold_binary(line))
   }
 
   spec phrases = statements.map(each => each.phrase())
@@ -72,12 +83,10 @@ export fn parse(tree: Tree, line: [u8]) -> List<Command> fails LineError {
       if means(tree, line, meant) { is_meant(tree, path, statement.phrase(), meant[index]) }
     }
 
-    command = read_command(tree, path, statement) catch error {
-      fail if statements.any(each => each.arguments.any(typed => may_hide_binary(typed.token))) {
-        LineError { ..error, problem: :line_end_unknown }
-      } else {
-        error
-      }
+    command = read_command(tree, path, statement) catch mistake {
+      is_end_unknown =
+        statements.any(each => each.arguments.any(typed => may_hide_binary(typed.token)))
+      fail mistake.refusal(is_end_unknown)
     }
 
     commands.push(command)

@@ -97,12 +97,10 @@ test "trees, inherited branches and values agree with a plain model" (seed: u64)
     whole = (if is_rooted or path.is_common { "" } else { branch }) + relative
 
     (entry, numbers) = meaning_of(whole, entries) else {
+      is_doubtful = has_doubtful_text(expected)
       expect parse(tree, concat([line, header])) fails error
-        and if has_doubtful_text(expected) {
-          error.problem == :line_end_unknown
-        } else {
-          error.problem is :unknown_command | :bad_keyword_number
-        }
+        and error.found is :unknown_command | :bad_keyword_number
+        and error.problem == (if is_doubtful { :line_end_unknown } else { error.found })
 
       continue
     }
@@ -286,6 +284,7 @@ test "one invalid command, anywhere, stops its whole line" (before: Requests, af
   expect parse(tree, line) fails error
     and error.problem == (if is_doubtful { :line_end_unknown } else { :out_of_range })
     and error.offset == start + 11
+    and error.found == :out_of_range
 }
 
 // Returns a command that can go anywhere in a line, with a semicolon after it.

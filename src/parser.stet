@@ -3,13 +3,13 @@ import ./branch { Word }
 import ./commands { Command }
 import ./grammar { Phrase }
 import ./parameters { Value, permits }
-import ./problems { LineError }
+import ./problems { Mistake }
 import ./syntax { Statement }
 import ./tree { Tree }
 import ./values { denotes, read_value }
 
 // `path` is the statement's whole path from the root.
-pub fn read_command(tree: Tree, path: [Word], statement: Statement) -> Command fails LineError {
+pub fn read_command(tree: Tree, path: [Word], statement: Statement) -> Command fails Mistake {
   claim if succeeds { is_meant(tree, path, statement.phrase(), result) }
   claim every meant: Command {
     if is_meant(tree, path, statement.phrase(), meant) { succeeds and identical(result, meant) }
@@ -18,11 +18,11 @@ pub fn read_command(tree: Tree, path: [Word], statement: Statement) -> Command f
   offset = statement.offset
   numbers = path.filter_map(word => word.number)
   declaration = tree.find(path, statement.is_query) catch problem {
-    fail LineError { problem, offset }
+    fail Mistake { problem, offset }
   }
 
   declaration.check_shape(numbers, statement.arguments.size) catch problem {
-    fail LineError { problem, offset }
+    fail Mistake { problem, offset }
   }
 
   var values = List<Value>()
@@ -40,7 +40,7 @@ pub fn read_command(tree: Tree, path: [Word], statement: Statement) -> Command f
     }
 
     value = read_value(argument.token, declaration.parameters[index]) catch problem {
-      fail LineError { problem, offset: argument.offset }
+      fail Mistake { problem, offset: argument.offset }
     }
 
     values.push(value)

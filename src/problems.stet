@@ -20,8 +20,18 @@ pub table Problem    | wording: Str {
 // Returns a phrase to show to whoever sent the command.
 export fn Problem.message(self) -> Str { @wording }
 
-// `offset` counts the bytes before the command, the value or the byte that's at fault.
-pub data LineError { problem: Problem, offset: Size }
+// `offset` counts the bytes before the command, the value or the byte that's at fault. `found` is
+// what's wrong there, and is never `line_end_unknown`. `problem` is the same as `found`, unless
+// it's `line_end_unknown`.
+pub data LineError { problem: Problem, offset: Size, found: Problem }
+
+// What's wrong with a line, whether or not it's safe to read on after it.
+pub data Mistake { problem: Problem, offset: Size }
+
+pub fn Mistake.refusal(self, is_end_unknown: Bool) -> LineError {
+  problem = if is_end_unknown { :line_end_unknown } else { @problem }
+  LineError { problem, offset: @offset, found: problem }
+}
 
 // `command` is the position in the batch of the first one that's at fault, from 0.
 pub data BatchError { problem: Problem, command: Size }

@@ -2,7 +2,7 @@
 import ./branch { Header, Word }
 import ./grammar { Phrase, preceded_by }
 import ./parameters { max_binary_size }
-import ./problems { LineError, Problem }
+import ./problems { Mistake, Problem }
 
 pub type Token =
   // A number with any unit, or a word.
@@ -29,7 +29,7 @@ const ends_bare = ascii_set(",;()\"'#\n")
 type Reader { line: [u8], at: Size } where at <= line.size
 
 // Reads one whole line, which may end in a newline.
-pub fn read_line(line: [u8]) -> List<Statement> fails LineError {
+pub fn read_line(line: [u8]) -> List<Statement> fails Mistake {
   claim succeeds == (grammar.phrases(line) is not none)
   claim if succeeds and grammar.phrases(line) is some((typed, _)) {
     result.map(each => each.phrase()) == typed
@@ -52,7 +52,7 @@ pub fn read_line(line: [u8]) -> List<Statement> fails LineError {
 }
 
 // Reads a statement and any blanks after it.
-fn Reader.statement(edit self) -> Statement fails LineError {
+fn Reader.statement(edit self) -> Statement fails Mistake {
   claim grammar.phrase(old @rest())
     == if succeeds { some((result.phrase(), @rest())) } else { none }
   claim if succeeds { @remaining() < old @remaining() }
@@ -81,7 +81,7 @@ fn Reader.statement(edit self) -> Statement fails LineError {
   Statement { offset, header, is_query, arguments }
 }
 
-fn Reader.header(edit self) -> Header fails LineError {
+fn Reader.header(edit self) -> Header fails Mistake {
   claim grammar.header(old @rest()) == if succeeds { some((result, @rest())) } else { none }
   claim if succeeds { @remaining() < old @remaining() }
 
@@ -100,7 +100,7 @@ fn Reader.header(edit self) -> Header fails LineError {
 }
 
 // Reads the rest of the word that began at `start`.
-fn Reader.word(edit self, start: Size) -> Word fails LineError {
+fn Reader.word(edit self, start: Size) -> Word fails Mistake {
   require start <= @at
   claim grammar.word(@line[start..], old @at - start)
     == if succeeds { some((result, @rest())) } else { none }
@@ -112,11 +112,11 @@ fn Reader.word(edit self, start: Size) -> Word fails LineError {
   if spelling.size == typed.size { return Word { spelling } }
 
   number = typed[spelling.size..].parse_digits(10)
-    else fail LineError { problem: :bad_keyword_number, offset: start }
+    else fail Mistake { problem: :bad_keyword_number, offset: start }
   Word { spelling, number }
 }
 
-fn Reader.token(edit self) -> Token fails LineError {
+fn Reader.token(edit self) -> Token fails Mistake {
   claim grammar.token(old @rest()) == if succeeds { some((result, @rest())) } else { none }
   claim if succeeds { @remaining() < old @remaining() }
 
@@ -129,7 +129,7 @@ fn Reader.token(edit self) -> Token fails LineError {
   }
 }
 
-fn Reader.bare(edit self) -> [u8] fails LineError {
+fn Reader.bare(edit self) -> [u8] fails Mistake {
   claim grammar.bare(old @rest()) == if succeeds { some((result, @rest())) } else { none }
 
   rest = @line[@at..]
@@ -139,7 +139,7 @@ fn Reader.bare(edit self) -> [u8] fails LineError {
   bare
 }
 
-fn Reader.quoted(edit self, quote: u8) -> List<u8> fails LineError {
+fn Reader.quoted(edit self, quote: u8) -> List<u8> fails Mistake {
   proved require @peek() == quote
   claim grammar.quoted((old @rest())[1..], quote)
     == if succeeds { some((result, @rest())) } else { none }
@@ -159,7 +159,7 @@ fn Reader.quoted(edit self, quote: u8) -> List<u8> fails LineError {
   }
 }
 
-fn Reader.block(edit self) -> [u8] fails LineError {
+fn Reader.block(edit self) -> [u8] fails Mistake {
   proved require @peek() == '#'
   claim grammar.token(old @rest())
     == if succeeds { some((Token.block(result), @rest())) } else { none }
@@ -181,7 +181,7 @@ pub fn block_prefix(bytes: [u8]) -> (Size, Size)? {
   (end, try (try bytes.slice(2, end)).parse_digits_max(10, max_binary_size))
 }
 
-fn Reader.list(edit self) -> List<[u8]> fails LineError {
+fn Reader.list(edit self) -> List<[u8]> fails Mistake {
   proved require @peek() == '('
   claim grammar.token(old @rest())
     == if succeeds { some((Token.list(result), @rest())) } else { none }
@@ -222,8 +222,8 @@ fn Reader.eat(edit self, byte: u8) -> Bool {
   true
 }
 
-fn Reader.consume(edit self, byte: u8) fails LineError {
+fn Reader.consume(edit self, byte: u8) fails Mistake {
   if not @eat(byte) { fail @error(:bad_syntax) }
 }
 
-fn Reader.error(self, problem: Problem) -> LineError { LineError { problem, offset: @at } }
+fn Reader.error(self, problem: Problem) -> Mistake { Mistake { problem, offset: @at } }

@@ -30,7 +30,7 @@ test "a list is in parentheses" {
 }
 
 fn bad_syntax_at(line: Str) -> Size? {
-  _ = read_line(line) catch LineError { problem: :bad_syntax, offset } { return offset }
+  _ = read_line(line) catch Mistake { problem: :bad_syntax, offset } { return offset }
   none
 }
 
@@ -66,7 +66,7 @@ test bad_syntax_at {
 }
 
 test "a keyword's number can't overflow" {
-  expect read_line("A:B9223372036854775808") fails LineError {
+  expect read_line("A:B9223372036854775808") fails Mistake {
     problem: :bad_keyword_number,
     offset: 2,
   }
