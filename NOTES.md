@@ -43,6 +43,7 @@ apart from the first two choices here.
 6. No written line is longer than the limit.
 7. No bytes from a socket can crash the daemon, and the bytes inside a binary value are only data.
 8. No part of a line that was left unfinished is ever run, and its sender is told.
+9. A refused line always tells me what was wrong with it, even when it costs me the connection.
 
 ## Other rules
 - Two different keywords clash if they're in the same branch and share a spelling, long or short.
@@ -69,6 +70,8 @@ apart from the first two choices here.
 - A batch that takes several lines isn't all-or-nothing at the receiver. Each of its lines is.
 
 ### The sample daemon
+- After `line_end_unknown`, it replies with the words of the problem that was found, a space, and the
+  words of `line_end_unknown` in round brackets. Then it closes.
 - A line has 5 seconds to arrive whole, from when the daemon starts waiting for the rest of it. More
   bytes of that line don't restart the time, and running or answering earlier lines doesn't use it up.
 - When the time is up, it replies `error: a line was left unfinished`, logs

@@ -52,14 +52,16 @@ int main(void) {
 |-|-|
 | `posline_Tree_new` | Makes a tree from declarations, or says which one is at fault. Threads can share a tree. |
 | `posline_line_size` | Finds where the first line ends in what you've received. Don't search for a newline yourself, since a binary value can hold one. |
-| `posline_parse` | Returns all of a line's commands, or a problem and its offset. |
+| `posline_parse` | Returns all of a line's commands, or a `problem`, its `offset`, and what was `found` there. |
 | `posline_Tree_position` | Turns a command's name into the position of its declaration, to switch on. |
 | `posline_write` | Returns the lines for a batch, or a problem and the command at fault. |
 | `posline_Problem_message`, `posline_TreeProblem_message` | Put a problem into words. |
 
 **Close the connection if `posline_parse` fails with `posline_Problem_line_end_unknown`,** as stage.c
 does. That line is invalid and may end inside a binary value, as `SCAN:NAME "a;TABL #214` does, so
-what follows mustn't be run. After any other problem, read on.
+what follows mustn't be run. After any other problem, read on. Either way, tell the sender what was
+`found`, which is the mistake at that offset. It's never `line_end_unknown`, and in any other refusal
+it's the same as `problem`.
 
 **Give each line a time limit,** since the library has no clock. A stray size, as in
 `AXIS1:POS 5 #3500`, makes `posline_line_size` wait for 500 more bytes. The lines that follow are taken
@@ -109,6 +111,9 @@ that follows it is *well formed*. These hold for every tree, line and batch:
   one of its binary values. A malformed line with a `#` before a digit always gives `line_end_unknown`.
 - **So does a refused line whose text may hide a binary value,** as in `SCAN:NAMF "a;TABL #215"`: the
   text starts with a size, or has one after a `;` or a `,`, and ends before that value would.
+- **Every refusal of a line names a mistake.** `found` is never `line_end_unknown`, and `problem` is
+  either that or the same as `found`. For a malformed line, `found` is `bad_syntax` or
+  `bad_keyword_number`, and for a well-formed one it's never `bad_syntax`.
 - **Written lines read back as the batch,** in order and bit for bit, when each is parsed alone. No
   line is over the limit.
 - **`write` only refuses a command** that's invalid, is too long for a line of its own as `write`
@@ -133,7 +138,7 @@ the batch with `unwritable_number`.
 - That a declared name is split at its `:` and `#`. It's proved that the parts spell the name.
 - That `write` uses the fewest lines and short values.
 - That the two cases of `line_end_unknown` above catch a forgotten closing quote in a refused line.
-- That it's given for no other reason, and which problem, offset or command is reported otherwise.
+- That it's given for no other reason, and just which mistake, offset or command a refusal reports.
 - That the grammar is the syntax described above. A plain model generates trees with every kind of
   name and parameter, and lines for them, which are parsed, written and read back.
 - The C callers, including stage.c's time limit, and threads and large inputs.

@@ -15,6 +15,8 @@ pub fn read_command(tree: Tree, path: [Word], statement: Statement) -> Command f
     if is_meant(tree, path, statement.phrase(), meant) { succeeds and identical(result, meant) }
   }
 
+  claim if fails mistake { mistake.problem is not :bad_syntax | :line_end_unknown }
+
   offset = statement.offset
   numbers = path.filter_map(word => word.number)
   declaration = tree.find(path, statement.is_query) catch problem {

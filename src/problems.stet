@@ -30,7 +30,7 @@ pub data Mistake { problem: Problem, offset: Size }
 
 pub fn Mistake.refusal(self, is_end_unknown: Bool) -> LineError {
   problem = if is_end_unknown { :line_end_unknown } else { @problem }
-  LineError { problem, offset: @offset, found: problem }
+  LineError { problem, offset: @offset, found: @problem }
 }
 
 // `command` is the position in the batch of the first one that's at fault, from 0.

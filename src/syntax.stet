@@ -35,6 +35,8 @@ pub fn read_line(line: [u8]) -> List<Statement> fails Mistake {
     result.map(each => each.phrase()) == typed
   }
 
+  claim if fails mistake { mistake.problem is :bad_syntax | :bad_keyword_number }
+
   var reader = Reader { line, at: 0 }, statements = List<Statement>()
   reader.skip_blanks()
   while not reader.is_at_end() {
@@ -56,6 +58,7 @@ fn Reader.statement(edit self) -> Statement fails Mistake {
   claim grammar.phrase(old @rest())
     == if succeeds { some((result.phrase(), @rest())) } else { none }
   claim if succeeds { @remaining() < old @remaining() }
+  claim if fails mistake { mistake.problem is :bad_syntax | :bad_keyword_number }
 
   offset = @at
   header = @header()
@@ -84,6 +87,7 @@ fn Reader.statement(edit self) -> Statement fails Mistake {
 fn Reader.header(edit self) -> Header fails Mistake {
   claim grammar.header(old @rest()) == if succeeds { some((result, @rest())) } else { none }
   claim if succeeds { @remaining() < old @remaining() }
+  claim if fails mistake { mistake.problem is :bad_syntax | :bad_keyword_number }
 
   start = @at
   if @eat('*') { return Header { is_rooted: false, words: [@word(start)] } }
@@ -119,6 +123,7 @@ fn Reader.word(edit self, start: Size) -> Word fails Mistake {
 fn Reader.token(edit self) -> Token fails Mistake {
   claim grammar.token(old @rest()) == if succeeds { some((result, @rest())) } else { none }
   claim if succeeds { @remaining() < old @remaining() }
+  claim if fails mistake { mistake.problem == :bad_syntax }
 
   match @peek() {
     some('"') => :quoted(@quoted('"'))

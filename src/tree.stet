@@ -166,6 +166,8 @@ pub fn Tree.find(self, path: [Word], is_query: Bool) -> read Declaration fails P
     if name.is_typed_as(path, is_query) { succeeds and identical(result, declaration) }
   }
 
+  claim if fails problem { problem is :unknown_command | :bad_keyword_number }
+
   var found = List<Keyword>()
   for depth, word in path {
     invariant found.size == depth

@@ -41,6 +41,8 @@ pub fn read_value(token: Token, parameter: Parameter) -> Value fails Problem {
     }
   }
 
+  claim if fails problem { problem is not :bad_syntax | :line_end_unknown }
+
   value: Value = match (parameter, token) {
     (:integer(_), :bare(text)) => :integer(read_integer(text))
     (:number(quantity), :bare(text)) => :number(read_number(text, quantity.units))

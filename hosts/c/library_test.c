@@ -95,6 +95,38 @@ static void test_failures(void) {
   EXPECT(lines.failed.problem == posline_Problem_unknown_command && lines.failed.command == 1);
 }
 
+static bool is_refused(const posline_Tree *stage, posline_Bytes line, posline_Problem problem, int64_t offset,
+                       posline_Problem found) {
+  posline_CommandListOrLineError result = posline_parse(stage, line);
+  return result.kind == posline_CommandListOrLineError_failed && result.failed.problem == problem &&
+         result.failed.offset == offset && result.failed.found == found;
+}
+
+static void test_a_refusal_says_what_was_found(void) {
+  posline_Declaration name_and_position[] = {
+    {.name = TEXT("SCAN:NAME"), .parameters = LIST(posline_Parameter, {.kind = posline_Parameter_text, .text = 40})},
+    {
+      .name = TEXT("AXIS#:POSition"),
+      .numbers = LIST(posline_IntRange, {.min = 1, .max = 3}),
+      .parameters = LIST(posline_Parameter, {.kind = posline_Parameter_number, .number = {.min = -50, .max = 50}}),
+    },
+  };
+  posline_TreeOrTreeError stage = posline_Tree_new((posline_DeclarationSlice){name_and_position, 2});
+  EXPECT(stage.kind == posline_TreeOrTreeError_ok);
+
+  EXPECT(is_refused(&stage.ok, BYTES("SCAN:NAME \"Fe, sample #15\";:AXIS1:POS 60"), posline_Problem_line_end_unknown, 38,
+                    posline_Problem_out_of_range));
+  EXPECT(is_refused(&stage.ok, BYTES("SCAN:NAMF \"#15\""), posline_Problem_line_end_unknown, 0,
+                    posline_Problem_unknown_command));
+  EXPECT(is_refused(&stage.ok, BYTES("AXIS1:POS 60"), posline_Problem_out_of_range, 10, posline_Problem_out_of_range));
+
+  posline_CommandListOrLineError mended = posline_parse(&stage.ok, BYTES("SCAN:NAME \"Fe, sample #15\";:AXIS1:POS 6"));
+  EXPECT(mended.kind == posline_CommandListOrLineError_ok && mended.ok.size == 2);
+  EXPECT(HOLDS(mended.ok.data[0].values.data[0].text, "Fe, sample #15") && mended.ok.data[1].values.data[0].number == 6);
+  posline_drop_CommandList(&mended.ok);
+  posline_drop_Tree(&stage.ok);
+}
+
 static void test_a_text_that_is_not_utf8_is_refused(void) {
   posline_Value name = {.kind = posline_Value_text, .text = LIST(uint8_t, 0xff)};
   posline_CommandSlice batch = LIST(posline_Command, {.name = TEXT("SCAN:NAME"), .values = {.data = &name, .size = 1}});
@@ -186,6 +218,7 @@ int main(void) {
 
   test_every_kind_of_value();
   test_failures();
+  test_a_refusal_says_what_was_found();
   test_a_text_that_is_not_utf8_is_refused();
   test_numbers_against_strtod();
   test_threads_share_a_tree();

@@ -89,12 +89,22 @@ static void execute(const posline_Tree *tree, const posline_Command *command) {
   }
 }
 
+static void send_refusal(posline_LineError error) {
+  posline_Str why = posline_Problem_message(error.found);
+  printf("error at column %lld: %.*s", (long long)error.offset + 1, (int)why.size, why.data);
+  if (error.problem == posline_Problem_line_end_unknown) {
+    posline_Str why_closing = posline_Problem_message(error.problem);
+    printf(" (%.*s)", (int)why_closing.size, why_closing.data);
+  }
+
+  printf("\n");
+}
+
 // Returns false if the bytes after this line may be part of a binary value, and so mustn't be run.
 static bool handle_line(const posline_Tree *tree, posline_Bytes line) {
   posline_CommandListOrLineError commands = posline_parse(tree, line);
   if (commands.kind == posline_CommandListOrLineError_failed) {
-    posline_Str why = posline_Problem_message(commands.failed.problem);
-    printf("error at column %lld: %.*s\n", (long long)commands.failed.offset + 1, (int)why.size, why.data);
+    send_refusal(commands.failed);
     return commands.failed.problem != posline_Problem_line_end_unknown;
   }
 

@@ -74,7 +74,7 @@ void sim_printf(const char *format, ...) {
   size_t size = strlen(sim.replies);
   vsnprintf(sim.replies + size, sizeof sim.replies - size, format, values);
   va_end(values);
-  sim.unsent_count++;
+  for (const char *at = sim.replies + size; *at; at++) sim.unsent_count += *at == '\n';
 }
 
 void sim_fflush(void) {
