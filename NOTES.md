@@ -1,36 +1,7 @@
 # Notes
 
 ## Open questions about the spec
-The spec gives one example line, which looks like SCPI. Where it's silent, the library follows SCPI,
-apart from the first two choices here.
-
-- **May a keyword's number be left out?** SCPI reads `AXIS:POS 1` as `AXIS1:POS 1`. Here it's
-  refused, since a forgotten digit would move the wrong motor. For the same reason `AXIS` and `AXIS#`
-  clash.
-- **Do units ignore case?** In SCPI they do. Here they don't, since `meV` isn't `MeV`. A tree can
-  declare `MM` beside `mm`.
-- **Is a keyword that isn't in the inherited branch tried from the root?** No. `AXIS1:POS 1;AXIS2:POS 2`
-  is refused, and has to be written with `;:AXIS2`.
-- **Does the line limit count the newline?** Yes, so it can be the size of the receiver's buffer.
-- **May an invalid line cost the sender its connection?** Yes, in two cases, since a guess at where a
-  binary value ends could break rule 7. One is a malformed line with a `#` before a digit, such as
-  `AXIS#1:POS 1`. The other is a refused line whose text may hide a binary value (see README.md), such
-  as `SCAN:NAMF "#15"` or `SCAN:NAMF "Fe, sample #15"`. The alternative is to read on, and risk
-  running data.
-- **May a slip that can't be seen get data run as commands?** Yes, since a line is taken as typed.
-  `NAME "a;TABL #215"` is a valid text, even if its last quote was meant as a binary value's first byte.
-  A size that's too small is believed, so the lines after `TABL #11a,b` are run, though it's refused.
-  So are those after `TABL # 214` or `TABL #(14)`, which have no size. Closing the connection after
-  every refusal would stop these three, but not a slip that leaves its line valid.
-- **May a size in an invalid line swallow the lines after it?** Yes. `SCAN:NAME run #3500`, with no
-  quotes, waits for 500 more bytes, so a `STOP` that's sent next is neither run nor answered. The library
-  has no clock, so a daemon has to limit that wait, as stage.c does.
-- **Should the library limit the work that one line causes?** It doesn't, and leaves that to the daemon.
-  A line can take 160 times its size in memory, so rule 7 needs one of README.md's limits. `line_size`
-  starts again on each call, so 64 KB of `#` that arrives a byte at a time takes 15 s of CPU. The
-  alternatives are a limit on a line's commands, and a `line_size` that resumes. Both change the C API.
-- **Should a name, a unit or a choice that isn't UTF-8 be refused?** It aborts the process, since it
-  comes from the daemon's own code. Refusing it would mean passing each as bytes, as a text value is.
+None.
 
 ## Rules that must always hold
 1. If any command in my line is invalid, none of the line is run.
@@ -46,6 +17,13 @@ apart from the first two choices here.
 9. A refused line always tells me what was wrong with it, even when it costs me the connection.
 
 ## Other rules
+Where the spec is silent, the library follows SCPI, apart from the first two rules here.
+
+- A keyword's number can't be left out, since a forgotten digit would move the wrong motor. So
+  `AXIS:POS 1` is refused, and `AXIS` and `AXIS#` clash.
+- A unit's case matters, since `meV` isn't `MeV`. A tree can declare `MM` beside `mm`.
+- A keyword that isn't in the inherited branch isn't tried from the root. `AXIS1:POS 1;AXIS2:POS 2` is
+  refused, and has to be written with `;:AXIS2`.
 - Two different keywords clash if they're in the same branch and share a spelling, long or short.
   So do two choices of one parameter.
 - A keyword is a capital, then capitals, digits or `_`, and then small letters or `_`. In a command's
@@ -61,13 +39,30 @@ apart from the first two choices here.
   ASCII, and after the first of those also digits and `^`. It can't start like an exponent, as `e3` does.
 - A text is UTF-8 with no LF, CR or zero byte. Its limit counts bytes.
 - A binary value has at most 999,999,999 bytes. The form with no size, `#0`, is refused.
-- Outside quotes, a binary value's size is believed even in an invalid line. A newline ends an
-  unclosed quote.
 - A keyword's number that doesn't fit in an `int64_t` makes its line malformed.
 - If a line has several faults, one in its syntax is reported before the first of the others.
+- A name, a unit or a choice that isn't UTF-8 aborts the process, since it comes from the daemon's own
+  code.
+- The line limit counts the newline, so it can be the size of the receiver's buffer.
 - `write` uses short spellings and no units, and keeps every bit of a number. It never splits a
   command, and returns no lines if any command is invalid or too long for a line.
 - A batch that takes several lines isn't all-or-nothing at the receiver. Each of its lines is.
+
+### The limits of rule 7
+- An invalid line costs its sender the connection in two cases, since a guess at where a binary value
+  ends could get data run. One is a malformed line with a `#` before a digit, such as `AXIS#1:POS 1`.
+  The other is a refused line whose text may hide a binary value (see README.md), such as
+  `SCAN:NAMF "#15"` or `SCAN:NAMF "Fe, sample #15"`.
+- A line is taken as typed, so a slip that can't be seen may get data run as commands.
+  `NAME "a;TABL #215"` is a valid text, even if its last quote was meant as a binary value's first byte.
+  A size that's too small is believed, so the lines after `TABL #11a,b` are run, though it's refused.
+  So are those after `TABL # 214` or `TABL #(14)`, which have no size.
+- Outside quotes, a binary value's size is believed even in an invalid line, so `SCAN:NAME run #3500`
+  swallows the next 500 bytes. The library has no clock, and leaves it to the daemon to limit that
+  wait. A newline ends an unclosed quote.
+- The library leaves it to the daemon to limit the work that one line causes. A line can take 160 times
+  its size in memory, so a daemon needs one of README.md's limits, and `line_size` starts again on every
+  call.
 
 ### The sample daemon
 - After `line_end_unknown`, it replies with the words of the problem that was found, a space, and the

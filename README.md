@@ -77,6 +77,12 @@ or if a `kind` or a problem isn't one of the header's, unless the call is inside
 has to be large, for binary values, call `posline_parse` inside `posline_TRY`, with a new `posline_Heap`
 that has a `limit`, and free the commands with the same heap. hosts/c/library_test.c shows how.
 
+Two more limits:
+- **The bytes after a damaged size are read as lines.** In `SCAN:TABL # 214`, the space leaves no size.
+  That line is refused, but the connection stays open, so any commands in the data after it are run.
+- **`posline_line_size` starts again on every call,** which is slow if a long line is offered a byte at
+  a time. 64 KB of `#` takes about 15 seconds that way. Pass it all that you've received.
+
 ## The lines
 - `POSition` is typed as `POS` or `POSITION`, in any case. `AXIS#` is typed with a number, as in `AXIS2`.
   A query, such as `AXIS#:POSition?`, has a declaration of its own.

@@ -48,6 +48,9 @@ printf 'SCAN:NAME "a\nSCAN:TABEL #214\nAXIS1:POS 40\n\nAXIS1:POS?\n' |
   check "other mistakes keep the connection" \
     "error at column 11: this isn't the form of a command\nerror at column 1: no such command in this branch\n0\nexit 0"
 
+printf 'SCAN:TABL # 214\nAXIS1:POS 40\n\nAXIS1:POS?\n' |
+  check "the bytes after a damaged size are read as lines" "error at column 11: $malformed\n40\nexit 0"
+
 printf 'AXIS1:POS?' | check "a line that's cut off isn't run" 'closing: the last line was cut off\nexit 1'
 printf '%65536s' '' | check "a line that fills the buffer ends the connection" 'closing: a line is too long\nexit 1'
 
