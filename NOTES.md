@@ -10,11 +10,15 @@ None.
 3. The daemon is never handed a command that wasn't declared, or a value of the wrong type or outside
    its declared limits.
 4. No word that I type can mean two things: a tree with clashing abbreviations is refused.
-5. Written lines read back as the same commands in the same order, and each line stands alone.
+5. Written lines read back as the same commands in the same order, bit for bit, and each line stands
+   alone.
 6. No written line is longer than the limit.
 7. No bytes from a socket can crash the daemon, and the bytes inside a binary value are only data.
 8. No part of a line that was left unfinished is ever run, and its sender is told.
 9. A refused line always tells me what was wrong with it, even when it costs me the connection.
+10. A range gives exactly the numbers that I'd get by typing out its points, and never one beyond its
+    ends.
+11. A short line can't make the daemon build an enormous list, whatever sizes were declared.
 
 ## Other rules
 Where the spec is silent, the library follows SCPI, apart from the first two rules here.
@@ -33,7 +37,7 @@ Where the spec is silent, the library follows SCPI, apart from the first two rul
 - A blank line has no commands. A last semicolon is ignored, but `;;` is refused.
 - Spaces, tabs and CR are blanks, so a line ends in LF or CR LF, and never in CR alone.
 - An integer has no point, exponent or unit. There's no hexadecimal, `MIN`, `MAX`, NaN or infinity.
-- A range of numbers may have an infinite end, but has to hold a finite number.
+- A number's declared limits may be infinite, but have to hold a finite number.
 - A number becomes the nearest double, after its unit is applied, so one that's too small becomes 0.
 - A unit is a power of ten of the plain number. Its name has letters, `%`, `/` or characters outside
   ASCII, and after the first of those also digits and `^`. It can't start like an exponent, as `e3` does.
@@ -48,6 +52,25 @@ Where the spec is silent, the library follows SCPI, apart from the first two rul
   command, and returns no lines if any command is invalid or too long for a line.
 - A batch that takes several lines isn't all-or-nothing at the receiver. Each of its lines is.
 
+### Ranges in a list
+- A range's points are worked out in exact decimals, after units, and then each becomes the nearest
+  double. One that's exactly zero is 0, even if it's an end that was typed as `-0`.
+- Each part has to be valid by itself, so an integer's step fits in an `int64_t`, and a step of `1e999`
+  gives `out_of_range`. The declared limits don't apply to the step.
+- A part counts as typed, and not as it would be rounded. So `1e-999` isn't 0, and gives `bad_range`.
+- Equal ends give one point, but still need a valid step, so `5:5:0` gives `bad_range`.
+- Only the points of ranges count toward a line's 100,000. `5:5` counts as one, and `5` as none.
+- An end outside the declared limits gives `out_of_range`, and a part that isn't valid gives the problem
+  that it would give alone. The list that passes its declared size or the line's 100,000 points gives
+  `too_large`, and any other fault gives `bad_range`. The offset is the list's. Of several faults in one
+  list, any may be reported.
+- `write` goes through a list from the left. At each item, it takes the longest stretch that one range
+  gives bit for bit, however many points that makes. If the range has fewer bytes than the stretch with
+  its commas, it writes the range. Otherwise it writes that one item, and tries again at the next.
+- A written range's parts are spelled as single items are, and an integer step of 1 is left out.
+- A command whose ranges would take a written line past 100,000 points starts the next line. If they'd
+  pass that by themselves, none of the command's lists is written with a range.
+
 ### The limits of rule 7
 - An invalid line costs its sender the connection in two cases, since a guess at where a binary value
   ends could get data run. One is a malformed line with a `#` before a digit, such as `AXIS#1:POS 1`.
@@ -61,10 +84,12 @@ Where the spec is silent, the library follows SCPI, apart from the first two rul
   swallows the next 500 bytes. The library has no clock, and leaves it to the daemon to limit that
   wait. A newline ends an unclosed quote.
 - The library leaves it to the daemon to limit the work that one line causes. A line can take 160 times
-  its size in memory, so a daemon needs one of README.md's limits, and `line_size` starts again on every
-  call.
+  its size in memory, and more for the points of its ranges, so a daemon needs one of README.md's
+  limits, and `line_size` starts again on every call.
 
 ### The sample daemon
+- `SCAN:POINts?` replies with the written line, of at most 64 KB, that would load the last list of
+  points again. That list is empty at first, and a refused line leaves it as it was.
 - After `line_end_unknown`, it replies with the words of the problem that was found, a space, and the
   words of `line_end_unknown` in round brackets. Then it closes.
 - A line has 5 seconds to arrive whole, from when the daemon starts waiting for the rest of it. More
