@@ -12,6 +12,7 @@ import ./src/framing {
 import ./src/grammar
 import ./src/parser { implied_path, inherited, is_meant, means, read_command }
 import ./src/problems { BatchError, LineError }
+import ./src/ranges { max_range_points }
 import ./src/syntax { read_line }
 import ./src/tree { Tree }
 import ./src/writer { Line, cannot_be_written, fill_line }
@@ -66,7 +67,7 @@ export fn parse(tree: Tree, line: [u8]) -> List<Command> fails LineError {
   }
 
   spec phrases = statements.map(each => each.phrase())
-  var commands = List<Command>(), branch = List<Word>()
+  var commands = List<Command>(), branch = List<Word>(), room: Size = max_range_points
   for index, statement in statements {
     invariant commands.size == index and branch == inherited(phrases, index)
     invariant every done in 0..index {
@@ -83,7 +84,7 @@ export fn parse(tree: Tree, line: [u8]) -> List<Command> fails LineError {
       if means(tree, line, meant) { is_meant(tree, path, statement.phrase(), meant[index]) }
     }
 
-    command = read_command(tree, path, statement) catch mistake {
+    command = read_command(tree, path, statement, edit room) catch mistake {
       is_end_unknown =
         statements.any(each => each.arguments.any(typed => may_hide_binary(typed.token)))
       fail mistake.refusal(is_end_unknown)

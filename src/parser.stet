@@ -8,8 +8,10 @@ import ./syntax { Statement }
 import ./tree { Tree }
 import ./values { denotes, read_value }
 
-// `path` is the statement's whole path from the root.
-pub fn read_command(tree: Tree, path: [Word], statement: Statement) -> Command fails Mistake {
+// `path` is the statement's whole path from the root, and `room` is how many more points the
+// line's ranges may make.
+pub fn read_command(tree: Tree, path: [Word], statement: Statement, edit room: Size) -> Command
+    fails Mistake {
   claim if succeeds { is_meant(tree, path, statement.phrase(), result) }
   claim every meant: Command {
     if is_meant(tree, path, statement.phrase(), meant) { succeeds and identical(result, meant) }
@@ -41,7 +43,7 @@ pub fn read_command(tree: Tree, path: [Word], statement: Statement) -> Command f
       }
     }
 
-    value = read_value(argument.token, declaration.parameters[index]) catch problem {
+    value = read_value(argument.token, declaration.parameters[index], edit room) catch problem {
       fail Mistake { problem, offset: argument.offset }
     }
 

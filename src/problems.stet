@@ -1,4 +1,4 @@
-// Why a line or a batch of commands was refused.
+// Why a line or a batch of commands was refused. C knows each by its position, so add to the end.
 pub table Problem    | wording: Str {
   bad_syntax         | "this isn't the form of a command"
   unknown_command    | "no such command in this branch"
@@ -15,6 +15,7 @@ pub table Problem    | wording: Str {
   line_end_unknown   | "the line is invalid, and may end inside a binary value"
   // This would be a bug in the library, and no number is known to cause it.
   unwritable_number  | "a number wouldn't read back exactly"
+  bad_range          | "a range is malformed, or doesn't end on a step"
 }
 
 // Returns a phrase to show to whoever sent the command.

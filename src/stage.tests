@@ -1,6 +1,6 @@
 // The tree that the tests share, with every kind of name and of parameter.
 import ./commands { Command }
-import ./parameters { IntRange, IntegerList, NumberList, Quantity, Unit, Value }
+import ./parameters { IntRange, IntegerList, NumberList, Parameter, Quantity, Unit, Value }
 import ./tree { Declaration, Tree }
 
 pub fn stage_tree() -> Tree {
@@ -47,6 +47,42 @@ pub fn stage_tree() -> Tree {
       name: "SCAN:POINts",
       parameters: [:numbers(NumberList { item: millimeters, max_count: no_limit })],
     },
+  ]) catch _ {
+    panic("the tests' tree is valid")
+  }
+}
+
+// The commands that ranges are tried on.
+pub fn scan_tree() -> Tree {
+  millimeters = Quantity {
+    min: -50.0,
+    max: 50.0,
+    units: [Unit { name: "mm", power: 0 }, Unit { name: "um", power: -3 }],
+  }
+
+  energy = Quantity {
+    min: 5000.0,
+    max: 30000.0,
+    units: [Unit { name: "eV", power: 0 }, Unit { name: "keV", power: 3 }],
+  }
+
+  any_number = Quantity { ..millimeters, min: -F64.infinity(), max: F64.infinity() }
+  any_integer = IntRange { min: Int.min_value(), max: Int.max_value() }
+  frames = Parameter.integers(IntegerList { item: any_integer, max_count: 1_000_000 })
+  samples = Parameter.numbers(NumberList { item: any_number, max_count: u32.max_value() })
+
+  Tree.new([
+    Declaration {
+      name: "SCAN:POINts",
+      parameters: [:numbers(NumberList { item: millimeters, max_count: 1000 })],
+    },
+    Declaration {
+      name: "SCAN:ENERgy",
+      parameters: [:numbers(NumberList { item: energy, max_count: 1000 })],
+    },
+    Declaration { name: "SCAN:FRAMes", parameters: [frames] },
+    Declaration { name: "SCAN:SAMPles", parameters: [samples] },
+    Declaration { name: "SCAN:GRID", parameters: [frames, samples] },
   ]) catch _ {
     panic("the tests' tree is valid")
   }

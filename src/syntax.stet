@@ -207,6 +207,13 @@ fn Reader.list(edit self) -> List<[u8]> fails Mistake {
   }
 }
 
+// Whether an item of a list is a range. No integer, number or unit has a colon.
+pub fn is_range(item: [u8]) -> Bool { item.has(':') }
+
+pub fn range_parts(item: [u8]) -> List<[u8]> {
+  item.split(':').list().map(part => part.trim_chars(blanks))
+}
+
 spec fn Reader.remaining(self) -> Int { @line.size - @at }
 
 spec fn Reader.rest(self) -> [u8] { @line[@at..] }

@@ -3,6 +3,7 @@ part proofs/values
 
 import ./grammar { fits }
 import ./keywords
+import ./lists { read_integers }
 import ./numbers { number_text, read_integer, read_number, reads_as, written_bytes }
 import ./parameters { Parameter, Value, permits }
 import ./problems { Problem }
@@ -29,7 +30,8 @@ pub spec fn denotes(token: Token, parameter: Parameter, value: Value) -> Bool {
   }
 }
 
-pub fn read_value(token: Token, parameter: Parameter) -> Value fails Problem {
+// `room` is how many more points the line's ranges may make.
+pub fn read_value(token: Token, parameter: Parameter, edit room: Size) -> Value fails Problem {
   proved require is_unambiguous(parameter)
   claim if succeeds {
     permits(parameter, result) and denotes(token, parameter, result)
@@ -50,7 +52,7 @@ pub fn read_value(token: Token, parameter: Parameter) -> Value fails Problem {
     (:choice(choices), :bare(word)) => :choice(read_choice(word, choices))
     (:text(_), :quoted(bytes)) => :text(bytes)
     (:binary(_), :block(bytes)) => :binary(bytes)
-    (:integers(_), :list(items)) => :integers(items.map(item => read_integer(item)))
+    (:integers(list), :list(items)) => :integers(read_integers(items, list, edit room))
     (:numbers(list), :list(items)) =>
       :numbers(items.map(item => read_number(item, list.item.units)))
     else => fail :wrong_type
