@@ -1,10 +1,12 @@
 // Integers, and decimal numbers with their units.
+import ./decimals { ExactDecimal, Exponent }
 import ./parameters { Unit }
 import ./problems { Problem }
 
 const digits = ascii_set("0123456789")
 const digits_and_point = ascii_set("0123456789.")
 pub const written_bytes = ascii_set("0123456789.-e")
+const signs = ascii_set("+-")
 const unit_signs = ascii_set("%/")
 
 pub fn read_integer(text: [u8]) -> Int fails Problem {
@@ -16,16 +18,32 @@ pub fn read_integer(text: [u8]) -> Int fails Problem {
   text.to_int() else fail :out_of_range
 }
 
+// A number as it's typed. `-1.5e3 um` has the parts `-1.5`, `e3` and `um`.
+data Numeral { mantissa: [u8], exponent: [u8], unit_name: [u8] }
+
+fn Numeral.of(text: [u8]) -> Numeral {
+  mantissa = text[..text.skip(after_sign(text, 0), digits_and_point)]
+  rest = text[mantissa.size..]
+  exponent = rest[..exponent_size(rest)]
+  Numeral { mantissa, exponent, unit_name: rest[exponent.size..].trim_start() }
+}
+
+// Returns the typed exponent plus a unit's `power`, or none if that's too large for an Int.
+fn Numeral.exponent_plus(self, power: Int) -> Int? {
+  if @exponent.is_empty() { power } else { @exponent[1..].to_int()?.checked_add(power) }
+}
+
+pub fn has_unit(text: [u8]) -> Bool { not Numeral.of(text).unit_name.is_empty() }
+
 // Returns the nearest F64 to a number such as `-1.5e3 um`, once its unit has been applied.
 pub fn read_number(text: [u8], units: [Unit]) -> F64 fails Problem {
-  mantissa = text[..text.skip(after_sign(text, 0), digits_and_point)]
+  numeral = Numeral.of(text)
+  (mantissa, exponent) = (numeral.mantissa, numeral.exponent)
   if mantissa.count(byte => byte == '.') > 1 or not mantissa.any(byte => byte.is_digit()) {
     fail :wrong_type
   }
 
-  rest = text[mantissa.size..]
-  exponent = rest[..exponent_size(rest)]
-  power = power_of(rest[exponent.size..].trim_start(), units)
+  power = power_of(numeral.unit_name, units)
 
   // Every written number is read back this way, so it's worth not building another text.
   if power == 0 {
@@ -34,13 +52,29 @@ pub fn read_number(text: [u8], units: [Unit]) -> F64 fails Problem {
 
   // The unit is applied to the exponent, since multiplying would round twice, and could put `9um`
   // over a limit of 0.009. No unit makes a difference to an exponent that's too large for an Int.
-  typed = if exponent.is_empty() { 0 } else { exponent[1..].to_int() }
-  scaled = match typed?.checked_add(power) {
+  scaled = match numeral.exponent_plus(power) {
     some(sum) => concat([mantissa, "e{sum}"])
     none => concat([mantissa, exponent])
   }
 
   scaled.to_float() else fail :out_of_range
+}
+
+// Returns a part of a range with no rounding, once its unit has been applied. It fails as
+// `read_number` does, or with `bad_range` if it has more digits or exponent than any range allows.
+pub fn read_exact(text: [u8], units: [Unit]) -> ExactDecimal fails Problem {
+  _ = read_number(text, units)
+
+  numeral = Numeral.of(text)
+  (whole, fraction) = numeral.mantissa.trim_start_chars(signs).cut('.')
+  all_digits = concat([whole, fraction else []])
+  significant = all_digits.trim_end_chars("0")
+  if significant.is_empty() { return ExactDecimal { digits: 0, exponent: 0 } }
+
+  size = significant.parse_digits(10) else fail :bad_range
+  power = power_of(numeral.unit_name, units) + whole.size - significant.size
+  exponent = Exponent.of(numeral.exponent_plus(power) else fail :bad_range) else fail :bad_range
+  ExactDecimal { digits: if text.starts_with("-") { -size } else { size }, exponent }
 }
 
 // The prover knows nothing of how std reads a float, so the claims take `read_number` as the rule.

@@ -1,5 +1,7 @@
 // A range, such as `0:5:0.01`, which stands in a list for its points.
-import ./numbers { read_integer }
+import ./decimals { Exponent, common_power }
+import ./numbers { has_unit, read_exact, read_integer }
+import ./parameters { Unit }
 import ./problems { Problem }
 import ./syntax { range_parts }
 
@@ -8,6 +10,9 @@ pub const max_range_points = 100_000
 
 // Both ends are points. A valid step is above zero, whichever way the range runs.
 data Range { first: Int, last: Int, step: Int }
+
+// A range of numbers, whose parts count multiples of 10 to the `power`.
+data NumberRange { multiples: Range, power: Exponent }
 
 // Fails, before it builds anything, if there are more than `room` points.
 fn Range.points(self, room: Int) -> List<Int> fails Problem {
@@ -28,4 +33,28 @@ pub fn read_integer_range(text: [u8], room: Int) -> List<Int> fails Problem {
 
   step = if parts.size == 3 { read_integer(parts[2]) } else { 1 }
   Range { first: read_integer(parts[0]), last: read_integer(parts[1]), step }.points(room)
+}
+
+// Returns the points of `first:last:step`, if there are at most `room`. Each is rounded only once.
+pub fn read_number_range(text: [u8], units: [Unit], room: Int) -> List<F64> fails Problem {
+  range = NumberRange.read(text, units)
+  range.multiples.points(room).map(multiple => F64.from_decimal(multiple, range.power))
+}
+
+fn NumberRange.read(text: [u8], units: [Unit]) -> NumberRange fails Problem {
+  [first, last, step] = range_parts(text) else fail :bad_range
+  if first.is_empty() or last.is_empty() or step.is_empty() { fail :bad_range }
+  exact = [read_exact(first, units), read_exact(last, units), read_exact(step, units)]
+
+  // `0:5:1um` is probably a slip.
+  if has_unit(first) != has_unit(step) or has_unit(last) != has_unit(step) { fail :bad_range }
+
+  power = common_power(exact) else fail :bad_range
+  multiples = Range {
+    first: exact[0].multiple_of(power) else fail :bad_range,
+    last: exact[1].multiple_of(power) else fail :bad_range,
+    step: exact[2].multiple_of(power) else fail :bad_range,
+  }
+
+  NumberRange { multiples, power }
 }

@@ -1,7 +1,8 @@
-import random
+import random { Rng }
 import ../posline { parse }
 import ./problems { LineError }
 import ./stage { scan_setting, scan_tree, stage_tree }
+import ./typist { blanks, expect_identical, pick, zeros }
 
 fn frames(list: Str) -> List<Int> {
   :integers(items) = parse(scan_tree(), "SCAN:FRAM {list}")[0].values[0] else panic("integers")
@@ -30,6 +31,69 @@ test "a range of integers gives what its points give when they're typed" (seed: 
   expect frames("({first}:{points[points.size - 1]}:{step})") == frames("({points.join(",")})")
 }
 
+fn expect_same(line: Str, typed_out: Str) {
+  expect_identical(parse(scan_tree(), line), parse(scan_tree(), typed_out))
+}
+
+test "a scan's points don't drift" {
+  hundredths = List.filled_by(501, n => "{n / 100}.{(n % 100).zero_pad(2)}")
+  expect_same("SCAN:POIN (0mm:5mm:10um)", "SCAN:POIN ({hundredths.join(",")})")
+  expect_same(
+    "SCAN:POIN (49:50:0.1)",
+    "SCAN:POIN (49,49.1,49.2,49.3,49.4,49.5,49.6,49.7,49.8,49.9,50)",
+  )
+  expect_same("SCAN:POIN (0.3 : -0.1 : 0.1,7)", "SCAN:POIN (0.3,0.2,0.1,0,-0.1,7)")
+}
+
+test "ranges and single items mix, and repeated points are kept" {
+  expect_same(
+    "SCAN:ENER (7keV:7.1keV:50eV,7100:7101:0.5);FRAM (3:1,5:5,10:20:5)",
+    "SCAN:ENER (7000,7050,7100,7100,7100.5,7101);FRAM (3,2,1,5,10,15,20)",
+  )
+}
+
+test "a range of numbers may go right up to its limits" {
+  (range, points) = each(
+    ("1:1.00000000000001:1e-14", "1,1.00000000000001"),
+    ("-999999999999999:0:999999999999999", "-999999999999999,0"),
+    ("0:2e-100:1e-100", "0,1e-100,2e-100"),
+    ("0um:1e-97um:1e-97um", "0,1e-100"),
+    ("1e114:9e114:4e114", "1e114,5e114,9e114"),
+    ("-0:-1:1", "0,-1"),
+    ("-0.0e99999999999999999999:-0e-999:1", "0"),
+    ("1.{"0".repeat(500)}:0.{"0".repeat(500)}2e501:1{"0".repeat(500)}e-500", "1,2"),
+  )
+  expect_same("SCAN:SAMP ({range})", "SCAN:SAMP ({points})")
+}
+
+// Returns one of the ways to type `multiple` times 10 to the `power`.
+fn typed_part(edit rng: Rng, multiple: Int, power: Int, has_unit: Bool) -> Text {
+  unit = if has_unit { pick(edit rng, ["mm", "um", " um"]) } else { "" }
+  extra = zeros(edit rng)
+  digits = "{zeros(edit rng)}{multiple.abs()}{extra}"
+  point = rng.between(0, digits.size)
+  exponent = power - extra.size + digits.size - point + if unit.ends_with("um") { 3 } else { 0 }
+  sign = if multiple < 0 { "-" } else { pick(edit rng, ["", "+"]) }
+  "{blanks(edit rng)}{sign}{digits[..point]}.{digits[point..]}e{exponent}{unit}{blanks(edit rng)}"
+}
+
+test "a range of numbers gives what its points give when they're typed" (seed: u64) {
+  var rng = random.new(seed)
+  for _ in 0..10 {
+    power = rng.between(-100, 100)
+    step = 1 + rng.below(10.pow(rng.below(14)))
+    stride = if rng.chance(0.5) { step } else { -step }
+    first = [-3 * stride, rng.between(-1, 1) * rng.below(5 * 10.pow(rng.below(15)))][rng.below(2)]
+    multiples = List.filled_by(1 + rng.below(50), index => first + index * stride)
+
+    has_unit = rng.chance(0.5)
+    parts = [first, multiples[multiples.size - 1], step]
+    range = parts.map(part => typed_part(edit rng, part, power, has_unit)).join(":")
+    points = multiples.map(multiple => "{multiple}e{power}").join(",")
+    expect_same("SCAN:SAMP ({range})", "SCAN:SAMP ({points})")
+  }
+}
+
 fn refusal(line: Str) -> (Problem, Size)? {
   _ = parse(scan_tree(), line) catch error { return (error.problem, error.offset) }
   none
@@ -40,7 +104,48 @@ test "a malformed range of integers is refused" {
   expect refusal("SCAN:FRAM (7,{item})") == (:bad_range, 10)
 }
 
+test "a malformed range of numbers is refused" {
+  item = each("0:1:0.3", "0:1:0", "1:0:-0.5", "0:1", "0::1", "1:1:-0", "0:1:1:1", "0:1:1:", "::")
+  expect refusal("SCAN:POIN ({item})") == (:bad_range, 10)
+}
+
+test "either all three parts have a unit or none has" {
+  (a, b, c) = (each("", "mm"), each("", "mm"), each("", "mm"))
+  expect refusal("SCAN:POIN (0{a}:1{b}:1{c})")
+    == if a == b and b == c { none } else { some((Problem.bad_range, 10)) }
+}
+
+test "parts that are too fine, too large or too far apart in size are refused" {
+  item = each(
+    "1:1.000000000000001:1e-15",
+    "0:1e15:1",
+    "-5e14:500000000000001:1000000000000001",
+    "1:1:1e15",
+    "0:1e-101:1e-101",
+    "0um:1e-98um:1e-98um",
+    "0:1e115:1e115",
+    "1e-999:1:1",
+    "1e-99999999999999999999:1:1",
+    "0:1:1.00000000000000000000001",
+  )
+  expect refusal("SCAN:SAMP ({item})") == (:bad_range, 10)
+}
+
 test refusal {
+  "SCAN:POIN (0:0.5:100um)"                              => (:bad_range, 10)
+  "SCAN:POIN (0:51:1)"                                   => (:out_of_range, 10)
+  "SCAN:POIN (-51:0:1)"                                  => (:out_of_range, 10)
+  "SCAN:POIN (0:0:1e999)"                                => (:out_of_range, 10)
+  "SCAN:POIN (-50:50:100)"                               => none
+  "SCAN:POIN (0:10:0.01)"                                => (:too_large, 10)
+  "SCAN:POIN (0.01:10:0.01)"                             => none
+  "SCAN:POIN (0.01:10:0.01,0)"                           => (:too_large, 10)
+  "SCAN:POIN (0mm:1mm:1kg)"                              => (:unknown_unit, 10)
+  "SCAN:POIN (0:x:1)"                                    => (:wrong_type, 10)
+  "SCAN:SAMP (0:999999999999999:1)"                      => (:too_large, 10)
+  "SCAN:GRID (1:60000),(1:40000:1)"                      => none
+  "SCAN:GRID (1:60000),(0:40000:1)"                      => (:too_large, 20)
+  "SCAN:SAMP (1:100000:1);FRAM (1:1)"                    => (:too_large, 28)
   "SCAN:FRAM (1:2:0.5)"                                  => (:wrong_type, 10)
   "SCAN:FRAM (1mm:2)"                                    => (:wrong_type, 10)
   "SCAN:FRAM (1:2 2)"                                    => (:wrong_type, 10)

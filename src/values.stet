@@ -3,7 +3,7 @@ part proofs/values
 
 import ./grammar { fits }
 import ./keywords
-import ./lists { read_integers }
+import ./lists { read_integers, read_numbers }
 import ./numbers { number_text, read_integer, read_number, reads_as, written_bytes }
 import ./parameters { Parameter, Value, permits }
 import ./problems { Problem }
@@ -53,8 +53,7 @@ pub fn read_value(token: Token, parameter: Parameter, edit room: Size) -> Value 
     (:text(_), :quoted(bytes)) => :text(bytes)
     (:binary(_), :block(bytes)) => :binary(bytes)
     (:integers(list), :list(items)) => :integers(read_integers(items, list, edit room))
-    (:numbers(list), :list(items)) =>
-      :numbers(items.map(item => read_number(item, list.item.units)))
+    (:numbers(list), :list(items)) => :numbers(read_numbers(items, list, edit room))
     else => fail :wrong_type
   }
 
