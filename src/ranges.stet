@@ -58,3 +58,24 @@ fn NumberRange.read(text: [u8], units: [Unit]) -> NumberRange fails Problem {
 
   NumberRange { multiples, power }
 }
+
+// A range as it's written, and how many of a list's items it stands for.
+pub data Stretch { text: Text, count: Size }
+
+// A range is never shorter than two items, since it spells both of them.
+const min_stretch = 3
+
+// Returns the range that gives the most of the first `items`, if that's enough to matter.
+pub fn integer_stretch(items: [Int]) -> Stretch? {
+  if items.size < min_stretch { return none }
+  stride = i128(items[1]) - items[0]
+  if stride == 0 { return none }
+
+  var count = 2
+  while count < items.size and i128(items[count]) - items[count - 1] == stride { count += 1 }
+  if count < min_stretch { return none }
+
+  ends = "{items[0]}:{items[count - 1]}"
+  step = Int(stride.abs())
+  Stretch { text: if step == 1 { ends } else { "{ends}:{step}" }, count }
+}

@@ -159,7 +159,7 @@ pub fn expect_identical(found: [Command], expected: [Command]) {
   expect number_bits(found) == number_bits(expected)
 }
 
-fn number_bits(commands: [Command]) -> List<u64> {
+pub fn number_bits(commands: [Command]) -> List<u64> {
   var bits = List<u64>()
   for value in commands.flat_map(command => command.values) {
     if value is :number(x) { bits.push(x.bits()) }

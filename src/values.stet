@@ -3,7 +3,7 @@ part proofs/values
 
 import ./grammar { fits }
 import ./keywords
-import ./lists { read_integers, read_numbers }
+import ./lists { read_integers, read_numbers, write_list }
 import ./numbers { number_text, read_integer, read_number, reads_as, written_bytes }
 import ./parameters { Parameter, Value, permits }
 import ./problems { Problem }
@@ -71,8 +71,9 @@ fn read_choice(word: [u8], choices: [Text]) -> Text fails Problem {
   choices.first_where(choice => keywords.answers_to(choice, word)) else fail :unknown_choice
 }
 
-// Appends a value that its parameter permits. A number needs no unit, so it's given none.
-pub fn write_value(edit out: List<u8>, value: Value) fails Problem {
+// Appends a value that its parameter permits. A number needs no unit, so it's given none. Returns
+// how many points its ranges make.
+pub fn write_value(edit out: List<u8>, value: Value, with_ranges: Bool) -> Size fails Problem {
   claim if succeeds {
     out == old out + value_bytes(value) and has_exact_text(value)
   }
@@ -90,10 +91,14 @@ pub fn write_value(edit out: List<u8>, value: Value) fails Problem {
       out.extend("#{size.size}{size}")
       out.extend(bytes)
     }
-    :integers(items) => out.extend(listed(items.map(n => "{n}")))
-    :numbers(items) =>
-      out.extend(listed(items.map(x => number_text(x) else fail Problem.unwritable_number)))
+    :integers(items) => return write_list(edit out, value, items.map(n => "{n}"), with_ranges)
+    :numbers(items) => {
+      texts = items.map(x => number_text(x) else fail Problem.unwritable_number)
+      return write_list(edit out, value, texts, with_ranges)
+    }
   }
+
+  0
 }
 
 // Uses whichever quote has to be doubled less often.
@@ -108,8 +113,6 @@ fn quoted(text: [u8]) -> List<u8> {
 
   concat([quote, text.replace(quote, quote + quote), quote])
 }
-
-fn listed(items: [Text]) -> Text { "(" + items.join(",") + ")" }
 
 // Whether `number_text` has a text for each number in `value`.
 pub spec fn has_exact_text(value: Value) -> Bool {

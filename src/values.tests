@@ -1,6 +1,6 @@
 fn written(value: Value) -> Text {
   var out = List<u8>()
-  write_value(edit out, value)
+  _ = write_value(edit out, value, with_ranges: true)
   out.utf8_lossy()
 }
 

@@ -7,6 +7,7 @@ import ./grammar { Phrase, fits }
 import ./parameters { Parameter, Value, permits }
 import ./parser { implied_path, inherited, is_meant, is_starred, means }
 import ./problems { BatchError, Problem }
+import ./ranges { max_range_points }
 import ./tree { Tree, is_unambiguous }
 import ./values {
   denotes, has_exact_text, joins_first_part, value_bytes, value_reads_back, write_value,
@@ -19,7 +20,12 @@ pub data Line {
   command_count: Size,
 }
 
-// Returns a line that holds as many as will fit of the commands from `start` on.
+// A command as it's written, and how many points its ranges make. An i128 holds the sum over any
+// number of lists.
+data Written { bytes: List<u8>, points: i128 }
+
+// Returns a line that holds as many of the commands from `start` on as its size and its points
+// allow.
 pub fn fill_line(tree: Tree, commands: [Command], start: Size, limit: Int) -> Line
     fails BatchError {
   require start < commands.size
@@ -36,7 +42,7 @@ pub fn fill_line(tree: Tree, commands: [Command], start: Size, limit: Int) -> Li
     commands.get(error.command) is some(command) and cannot_be_written(tree, command, limit)
   }
 
-  var bytes = List<u8>(), branch = List<Word>(), count = 0
+  var bytes = List<u8>(), branch = List<Word>(), count = 0, points: i128 = 0
   spec var steps: List<Step> = []
   for index in start..commands.size {
     invariant count == index - start and steps.size == count
@@ -54,18 +60,20 @@ pub fn fill_line(tree: Tree, commands: [Command], start: Size, limit: Int) -> Li
 
     // Each command has a semicolon or the newline after it.
     if count == 0 {
-      if next.size + 1 > limit {
+      if next.bytes.size + 1 > limit {
         fail BatchError { problem: :over_line_limit, command: index }
       }
     } else {
-      if bytes.size + next.size + 2 > limit { break }
+      if bytes.size + next.bytes.size + 2 > limit { break }
+      if points + next.points > max_range_points { break }
       bytes.push(';')
     }
 
     spec step = Step { branch, header, path, command }
     proof adds_step(steps, step)
     spec steps = steps + [step]
-    bytes.extend(next)
+    bytes.extend(next.bytes)
+    points += next.points
     branch = branch_after(branch, path)
     count += 1
   }
@@ -84,9 +92,15 @@ pub spec fn cannot_be_written(tree: Tree, command: Command, limit: Int) -> Bool 
       and statement_bytes(Header { is_rooted: false, words }, command).size + 1 > limit)
 }
 
-fn statement(header: Header, command: Command) -> List<u8> fails Problem {
+// No receiver would take a command whose own ranges make too many points, so it's given none.
+fn statement(header: Header, command: Command) -> Written fails Problem {
+  short = spell(header, command, with_ranges: true)
+  if short.points <= max_range_points { short } else { spell(header, command, with_ranges: false) }
+}
+
+fn spell(header: Header, command: Command, with_ranges: Bool) -> Written fails Problem {
   claim succeeds == every value in command.values { has_exact_text(value) }
-  claim if succeeds { result == statement_bytes(header, command) }
+  claim if succeeds { result.bytes == statement_bytes(header, command) }
 
   var out = List<u8>()
   if header.is_rooted { out.push(':') }
@@ -101,12 +115,13 @@ fn statement(header: Header, command: Command) -> List<u8> fails Problem {
 
   if command.name.ends_with("?") { out.push('?') }
   spec head = out
+  var points: i128 = 0
   for index, value in command.values {
     invariant out == head + arguments_bytes(command.values[..index])
 
     out.push(if index == 0 { ' ' } else { ',' })
-    write_value(edit out, value)
+    points += write_value(edit out, value, with_ranges)
   }
 
-  out
+  Written { bytes: out, points }
 }
