@@ -6,6 +6,12 @@ pub type Exponent = Int where -400 <= it <= 400
 // `digits` times 10 to the `exponent`. The digits don't end in 0, unless the number is zero.
 pub data ExactDecimal { digits: Int, exponent: Exponent }
 
+// Returns the number that `x` is written as, or none if it isn't finite.
+pub fn ExactDecimal.of(x: F64) -> ExactDecimal? {
+  (digits, exponent) = try x.decimal_digits()
+  ExactDecimal { digits, exponent }
+}
+
 // The parts of a range are whole multiples of one power of ten, within these limits. No two
 // numbers that meet them become the same double.
 const max_power = 100

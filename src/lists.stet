@@ -2,7 +2,7 @@
 import ./numbers { read_integer, read_number }
 import ./parameters { IntegerList, NumberList, Value }
 import ./problems { Problem }
-import ./ranges { Stretch, integer_stretch, read_integer_range, read_number_range }
+import ./ranges { Stretch, integer_stretch, number_stretch, read_integer_range, read_number_range }
 import ./syntax { is_range }
 
 // `room` is how many more points the line's ranges may make.
@@ -63,6 +63,7 @@ pub fn write_list(edit out: List<u8>, list: Value, texts: [Text], with_ranges: B
 fn stretch_at(list: Value, at: Size) -> Stretch? {
   match list {
     :integers(items) => integer_stretch(items[at..])
+    :numbers(items) => number_stretch(items[at..])
     else => none
   }
 }

@@ -2,6 +2,7 @@
 import random { Rng }
 import ../posline { parse, write }
 import ./commands { Command }
+import ./numbers { number_text }
 import ./problems { BatchError }
 import ./stage { scan_setting, scan_tree }
 import ./typist { expect_identical, number_bits }
@@ -39,6 +40,36 @@ test "a stretch may span all of the integers, but doesn't wrap around" {
   expect written_frames([low, high, low]) == "SCAN:FRAM ({low},{high},{low})\n"
 }
 
+fn written_numbers(typed_out: Str) -> Text {
+  written(parse(scan_tree(), "SCAN:SAMP ({typed_out})"), 200)
+    .join("")
+    .trim_prefix("SCAN:SAMP ")
+    .trim()
+}
+
+test written_numbers {
+  "0,1,2"                         => "(0,1,2)"
+  "0,1,2,3"                       => "(0:3:1)"
+  "-2,-1,0,1"                     => "(-2:1:1)"
+  "-3,-2,-1,-0,1"                 => "(-3:-1:1,-0,1)"
+  "1,1,1,1"                       => "(1,1,1,1)"
+  "0,1e-100,2e-100,3e-100"        => "(0:3e-100:1e-100)"
+  "0,1e-101,2e-101,3e-101"        => "(0,1e-101,2e-101,3e-101)"
+  "7e114,8e114,9e114,1e115"       => "(7e114,8e114,9e114,1e115)"
+  "6e114,7e114,8e114,9e114,1e115" => "(6e114:9e114:1e114,1e115)"
+  "999999999999997,999999999999998,999999999999999,1e15" => "(999999999999997:999999999999999:1,1e15)"
+}
+
+test "a scan is written as a range, if that keeps every bit" {
+  (points, expected) = each<(List<F64>, Text)>(
+    (List.filled_by(501, n => F64(n) / 100.0), "(0:5:0.01)"),
+    ([0.003, 0.002, 0.001, 0.0], "(3e-3:0:1e-3)"),
+    ([-0.0, 1.0, 2.0, 3.0, 4.0], "(-0,1:4:1)"),
+    ([0.1, 0.2, 0.30000000000000004], "(0.1,0.2,0.30000000000000004)"),
+  )
+  expect written([scan_setting("POINts", :numbers(points))], 80) == ["SCAN:POIN {expected}\n"]
+}
+
 test "a line holds as many commands as its points allow" {
   many = frames(one_to(60_000))
   expect written([many, many], 80) == ["SCAN:FRAM (1:60000)\n", "SCAN:FRAM (1:60000)\n"]
@@ -57,6 +88,15 @@ test "a command whose own ranges would make too many points has none" {
   // It leaves the line's points to the other commands.
   expect written([frames([1, 2, 3]), frames(items), frames([1, 2, 3])], 1_000_000)
     == ["SCAN:FRAM (1:3);FRAM ({typed_out});FRAM (1:3)\n"]
+}
+
+test "a command's lists share its points" {
+  halves = [0.5, 1.0, 1.5, 2.0]
+  fits = Command { name: "SCAN:GRID", values: [:integers(one_to(99_996)), :numbers(halves)] }
+  expect written([fits], 80) == ["SCAN:GRID (1:99996),(0.5:2:0.5)\n"]
+
+  over = Command { ..fits, values: [:integers(one_to(99_997)), :numbers(halves)] }
+  expect written([over], 1_000_000)[0].ends_with(",99996,99997),(0.5,1,1.5,2)\n")
 }
 
 // Returns what the rule of writing makes of a list whose items are spelled as `texts`. `range_of`
@@ -107,4 +147,38 @@ test "integers are written as a plain model writes them" (seed: u64) {
   })
 
   expect written([frames(items)], 1000) == [expected]
+}
+
+fn spelled(x: F64) -> Text { number_text(x) else panic("it's finite") }
+
+test "numbers are written as a plain model writes them" (seed: u64) {
+  var rng = random.new(seed)
+  power = [rng.between(-5, 5), rng.between(-105, -95), rng.between(95, 115)][rng.below(3)]
+  edge = [0, 0, 10.pow(15) - 5, -(10.pow(15))][rng.below(4)]
+  multiples = random_runs(edit rng, 15).map(n => edge + n)
+
+  // Some items are off by a bit, or have the wrong sign, as -0 does.
+  items = multiples.map(n => F64.from_decimal(n, power)).map(x => match rng.below(30) {
+    0 => x.nextafter(0.0)
+    1 => -x
+    else => x
+  })
+
+  texts = items.map(spelled)
+  expected = modeled("SAMP", texts, (first, last) => {
+    step = exact_gap(items[first], items[first + 1])
+    "{texts[first]}:{texts[last]}:{spelled(step)}"
+  })
+
+  expect written([scan_setting("SAMPles", :numbers(items))], 1000) == [expected]
+}
+
+// Returns the distance between two numbers as they're written, or 0 if no range could have both.
+fn exact_gap(x: F64, y: F64) -> F64 {
+  if x == 0.0 or y == 0.0 { return (x - y).abs() }
+  parts = [x, y].map(each => each.decimal_digits() else panic("it's finite"))
+  low = min(parts[0].1, parts[1].1)
+  if max(parts[0].1, parts[1].1) > low + 15 { return 0.0 }
+  scaled = parts.map(((digits, exponent)) => i128(digits) * 10.pow(exponent - low))
+  "{(scaled[0] - scaled[1]).abs()}e{low}".to_float() else panic("it's a number")
 }

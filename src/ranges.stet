@@ -1,6 +1,6 @@
 // A range, such as `0:5:0.01`, which stands in a list for its points.
-import ./decimals { Exponent, common_power }
-import ./numbers { has_unit, read_exact, read_integer }
+import ./decimals { ExactDecimal, Exponent, common_power, is_allowed_multiple }
+import ./numbers { has_unit, number_text, read_exact, read_integer }
 import ./parameters { Unit }
 import ./problems { Problem }
 import ./syntax { range_parts }
@@ -78,4 +78,46 @@ pub fn integer_stretch(items: [Int]) -> Stretch? {
   ends = "{items[0]}:{items[count - 1]}"
   step = Int(stride.abs())
   Stretch { text: if step == 1 { ends } else { "{ends}:{step}" }, count }
+}
+
+// Does the same for numbers, which the range has to give bit for bit.
+pub fn number_stretch(items: [F64]) -> Stretch? {
+  (range, count) = try NumberRange.longest(items)
+  first = try number_text(items[0])
+  last = try number_text(items[count - 1])
+  step = try number_text(F64.from_decimal(range.multiples.step, range.power))
+  text = "{first}:{last}:{step}"
+
+  // Nothing is proved of std's conversions, so the text is tried, as a single number's is.
+  points = read_number_range(text, [], count) catch _ { return none }
+  if points.size != count or any i in 0..count { points[i].bits() != items[i].bits() } {
+    return none
+  }
+
+  Stretch { text, count }
+}
+
+// A point has at most 15 digits, so its double is written as just those. That makes the first two
+// items settle the only range that could give them.
+fn NumberRange.longest(items: [F64]) -> (NumberRange, Size)? {
+  if items.size < min_stretch { return none }
+  exact = [try ExactDecimal.of(items[0]), try ExactDecimal.of(items[1])]
+  power = try common_power(exact)
+  first = try exact[0].multiple_of(power)
+  stride = (try exact[1].multiple_of(power)) - first
+  if stride == 0 { return none }
+
+  var next = first, count = 0
+  while count < items.size
+      and is_allowed_multiple(next)
+      and F64.from_decimal(next, power).bits() == items[count].bits() {
+    next += stride
+    count += 1
+  }
+
+  if count < min_stretch { return none }
+  (
+    NumberRange { multiples: Range { first, last: next - stride, step: stride.abs() }, power },
+    count,
+  )
 }
