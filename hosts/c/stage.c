@@ -10,14 +10,14 @@
 #include "literals.h"
 #include "posline.h"
 
-enum { AXIS_COUNT = 3, REPLY_LIMIT = 48, RECEIVE_LIMIT = 1 << 16, LINE_TIME_LIMIT_MS = 5000 };
+enum { AXIS_COUNT = 3, MAX_POINTS = 1000, REPLY_LIMIT = 48, RECEIVE_LIMIT = 1 << 16, LINE_TIME_LIMIT_MS = 5000 };
 
 #define AXES LIST(posline_IntRange, {.min = 1, .max = AXIS_COUNT})
 #define UNITS(whole, thousandth) LIST(posline_Unit, {TEXT(whole), 0}, {TEXT(thousandth), -3})
 #define MILLIMETERS {.min = -50, .max = 50, .units = UNITS("mm", "um")}
 #define SPEED {.min = 0.001, .max = 10, .units = UNITS("mm/s", "um/s")}
 
-typedef enum { SET_POSITION, GET_POSITION, SET_VELOCITY, SET_POINTS, SET_TABLE, GET_SETUP } Action;
+typedef enum { SET_POSITION, GET_POSITION, SET_VELOCITY, SET_POINTS, GET_POINTS, SET_TABLE, GET_SETUP } Action;
 
 static const posline_Declaration declarations[] = {
   [SET_POSITION] = {
@@ -34,8 +34,9 @@ static const posline_Declaration declarations[] = {
   [SET_POINTS] = {
     .name = TEXT("SCAN:POINts"),
     .parameters = LIST(posline_Parameter,
-                       {.kind = posline_Parameter_numbers, .numbers = {.item = MILLIMETERS, .max_count = 1000}}),
+                       {.kind = posline_Parameter_numbers, .numbers = {.item = MILLIMETERS, .max_count = MAX_POINTS}}),
   },
+  [GET_POINTS] = {.name = TEXT("SCAN:POINts?")},
   [SET_TABLE] = {
     .name = TEXT("SCAN:TABLe"),
     .parameters = LIST(posline_Parameter, {.kind = posline_Parameter_binary, .binary = 4096}),
@@ -44,6 +45,19 @@ static const posline_Declaration declarations[] = {
 };
 
 static struct { double position, velocity; } motors[AXIS_COUNT] = {{0, 1}, {0, 1}, {0, 1}};
+static struct { double points[MAX_POINTS]; size_t count; } scan;
+
+static void send_batch(const posline_Tree *tree, posline_CommandSlice batch, int64_t limit) {
+  posline_LineListOrBatchError lines = posline_write(tree, batch, limit);
+  if (lines.kind == posline_LineListOrBatchError_failed) {
+    posline_Str why = posline_Problem_message(lines.failed.problem);
+    printf("error: %.*s\n", (int)why.size, why.data);
+    return;
+  }
+
+  for (size_t i = 0; i < lines.ok.size; i++) fwrite(lines.ok.data[i].bytes.data, 1, lines.ok.data[i].bytes.size, stdout);
+  posline_drop_LineList(&lines.ok);
+}
 
 // Replies with the lines that would put every motor back as it is now.
 static void send_setup(const posline_Tree *tree) {
@@ -64,15 +78,20 @@ static void send_setup(const posline_Tree *tree) {
     };
   }
 
-  posline_LineListOrBatchError lines = posline_write(tree, (posline_CommandSlice){batch, COUNT(batch)}, REPLY_LIMIT);
-  if (lines.kind == posline_LineListOrBatchError_failed) {
-    posline_Str why = posline_Problem_message(lines.failed.problem);
-    printf("error: %.*s\n", (int)why.size, why.data);
-    return;
-  }
+  send_batch(tree, (posline_CommandSlice){batch, COUNT(batch)}, REPLY_LIMIT);
+}
 
-  for (size_t i = 0; i < lines.ok.size; i++) fwrite(lines.ok.data[i].bytes.data, 1, lines.ok.data[i].bytes.size, stdout);
-  posline_drop_LineList(&lines.ok);
+static void load_points(const double *points, size_t count) {
+  for (size_t i = 0; i < count; i++) scan.points[i] = points[i];
+  scan.count = count;
+  printf("loaded %zu points\n", count);
+}
+
+// Replies with the line that would load the same points again, so it has to fit the receive buffer.
+static void send_points(const posline_Tree *tree) {
+  posline_Value points = {.kind = posline_Value_numbers, .numbers = {.data = scan.points, .size = scan.count}};
+  posline_Command load = {.name = declarations[SET_POINTS].name, .values = {.data = &points, .size = 1}};
+  send_batch(tree, (posline_CommandSlice){&load, 1}, RECEIVE_LIMIT);
 }
 
 // The command matches its declaration, so its numbers and values need no checks here.
@@ -83,7 +102,8 @@ static void execute(const posline_Tree *tree, const posline_Command *command) {
     case SET_POSITION: motors[numbers[0] - 1].position = values[0].number; break;
     case GET_POSITION: printf("%.15g\n", motors[numbers[0] - 1].position); break;
     case SET_VELOCITY: motors[numbers[0] - 1].velocity = values[0].number; break;
-    case SET_POINTS: printf("loaded %zu points\n", values[0].numbers.size); break;
+    case SET_POINTS: load_points(values[0].numbers.data, values[0].numbers.size); break;
+    case GET_POINTS: send_points(tree); break;
     case SET_TABLE: printf("loaded %zu bytes\n", values[0].binary.size); break;
     case GET_SETUP: send_setup(tree); break;
   }

@@ -30,6 +30,18 @@ printf 'AXIS2:POS 250um\r\nPOS?\r\naxis2:position?\r\n' |
 { printf 'SCAN:TABL #214\000\nAXIS1:'; sleep 0.1; printf 'POS 9\n;POIN (1,2um)\nAXIS1:POS?\n'; } |
   check "a binary value is only data, even in two pieces" 'loaded 14 bytes\nloaded 2 points\n0\nexit 0'
 
+bad_range="error at column 20: a range is malformed, or doesn't end on a step"
+printf 'SCAN:POIN?\nSCAN:POIN (0,1,2,3,4);POIN?\nSCAN:POIN (5);POIN (0:1:0.3)\nSCAN:POIN?\n' |
+  check "the last points that were loaded are written back" \
+    "SCAN:POIN ()\nloaded 5 points\nSCAN:POIN (0:4:1)\n$bad_range\nSCAN:POIN (0:4:1)\nexit 0"
+
+printf 'SCAN:POIN (0mm:5mm:10um);POIN?;POIN ();POIN?\n' |
+  check "a shorter list replaces a scan" 'loaded 501 points\nSCAN:POIN (0:5:0.01)\nloaded 0 points\nSCAN:POIN ()\nexit 0'
+
+longest="SCAN:POIN ($(yes -- -22250738585072014e-324 | head -n 1000 | paste -s -d , -))"
+printf '%s\nSCAN:POIN?\n' "$longest" |
+  check "the longest list of points is written back on one line" "loaded 1000 points\n$longest\nexit 0"
+
 malformed="this isn't the form of a command"
 lost="(the line is invalid, and may end inside a binary value)\nclosing: the next line can't be found\nexit 1"
 printf 'AXIS#1:POS 1\nAXIS1:POS?\n' |
