@@ -157,6 +157,40 @@ static void test_numbers_against_strtod(void) {
   }
 }
 
+// It judges a range's points too, at every power of ten and with up to 15 digits.
+static void test_ranges_against_strtod(void) {
+  uint64_t bits = 1;
+  for (int i = 0; i < 20000; i++) {
+    bits = bits * 6364136223846793005u + 1442695040888963407u;
+    int power = i % 201 - 100, count = 8 + i % 13;
+    long long first = (long long)(bits >> (15 + i % 47)) * (i % 3 ? 1 : -1), step = 1 + (bits >> (20 + i % 43));
+    long long stride = i % 2 ? step : -step, last = first + (count - 1) * stride;
+
+    char line[120], point[40];
+    size_t size = sprintf(line, "SCAN:POIN (%llde%dum:%llde%dum:%llde%dum)", first, power + 3, last, power + 3, step, power + 3);
+    posline_CommandList commands = parsed((posline_Bytes){(const uint8_t *)line, size});
+    posline_F64List points = commands.data[0].values.data[0].numbers;
+    EXPECT(points.size == (size_t)count);
+    for (int n = 0; n < count; n++) {
+      sprintf(point, "%llde%d", first + n * stride, power);
+      double expected = strtod(point, NULL);
+      EXPECT(!memcmp(&points.data[n], &expected, sizeof expected));
+      EXPECT(n == 0 || (stride > 0 ? points.data[n - 1] < points.data[n] : points.data[n - 1] > points.data[n]));
+    }
+
+    // They're written as one range again.
+    posline_LineList lines = written(commands.data, 1, 80);
+    posline_Bytes text = {lines.data[0].bytes.data, lines.data[0].bytes.size};
+    EXPECT(!memchr(text.data, ',', text.size));
+    posline_CommandList again = parsed(text);
+    posline_F64List read_back = again.data[0].values.data[0].numbers;
+    EXPECT(read_back.size == points.size && !memcmp(read_back.data, points.data, count * sizeof(double)));
+    posline_drop_CommandList(&again);
+    posline_drop_LineList(&lines);
+    posline_drop_CommandList(&commands);
+  }
+}
+
 static void *use_the_tree(void *unused) {
   for (int i = 0; i < 2000; i++) test_every_kind_of_value();
   return unused;
@@ -191,6 +225,12 @@ static void expect_long_line_reads_back(const char *start, const char *part, siz
 static void test_large_inputs(void) {
   expect_long_line_reads_back("SCAN:STOP", ";STOP", 1000000, "\n");
   expect_long_line_reads_back("SCAN:POIN (0", ",-1.25", 1000000, ")\n");
+  expect_long_line_reads_back("SCAN:POIN (1e-3:100:1e-3", "", 0, ")\n");
+  expect_long_line_reads_back("SCAN:POIN (0:3:1", ",0:3:1", 24999, ")\n");
+
+  // Stretches that are no shorter as ranges, and then ones that would make too many points.
+  expect_long_line_reads_back("SCAN:POIN (7", ",0,1,2", 300000, ")\n");
+  expect_long_line_reads_back("SCAN:POIN (7", ",0,1,2,3", 250000, ")\n");
   expect_long_line_reads_back("SCAN:TABL #850000000", "\n;'#\"", 10000000, "\n");
 }
 
@@ -211,6 +251,32 @@ static void test_a_heap_limit_stops_only_the_line_that_passes_it(void) {
   EXPECT(posline_TRY(&heap, posline_drop_CommandList(&commands.ok)) == posline_RETURNED);
 }
 
+// Parses a line within `limit` bytes of memory, and returns whether it was accepted.
+static bool is_accepted_within(size_t limit, posline_Bytes line) {
+  static posline_CommandListOrLineError commands;
+  posline_Heap heap = {.limit = limit};
+  EXPECT(posline_TRY(&heap, commands = posline_parse(&tree, line)) == posline_RETURNED);
+  if (commands.kind == posline_CommandListOrLineError_failed) {
+    EXPECT(commands.failed.problem == posline_Problem_too_large);
+    return false;
+  }
+
+  EXPECT(posline_TRY(&heap, posline_drop_CommandList(&commands.ok)) == posline_RETURNED);
+  return true;
+}
+
+static void test_a_short_line_takes_little_memory(void) {
+  size_t most = 3000000, tiny = 10000;
+  EXPECT(is_accepted_within(most, BYTES("SCAN:POIN (1:100000:1,0)")));
+  EXPECT(is_accepted_within(most, BYTES("SCAN:POIN (1:49999:1,0,1:50001:1)")));
+  EXPECT(is_accepted_within(most, BYTES("SCAN:POIN (1:66000:1,0,1:34000:1)")));
+  EXPECT(!is_accepted_within(most, BYTES("SCAN:POIN (1:100000:1);POIN (1:100000:1);POIN (1:100000:1)")));
+
+  // A range that passes the line's limit or its list's is refused before any of it is built.
+  EXPECT(!is_accepted_within(tiny, BYTES("SCAN:POIN (0:999999999999999:1)")));
+  EXPECT(!is_accepted_within(tiny, BYTES("SLOT1:EVER 0,0,0,FLY,'',#10,(1:100000),()")));
+}
+
 int main(void) {
   posline_TreeOrTreeError made = posline_Tree_new((posline_DeclarationSlice){declarations, COUNT(declarations)});
   EXPECT(made.kind == posline_TreeOrTreeError_ok);
@@ -221,8 +287,10 @@ int main(void) {
   test_a_refusal_says_what_was_found();
   test_a_text_that_is_not_utf8_is_refused();
   test_numbers_against_strtod();
+  test_ranges_against_strtod();
   test_threads_share_a_tree();
   test_large_inputs();
   test_a_heap_limit_stops_only_the_line_that_passes_it();
+  test_a_short_line_takes_little_memory();
   posline_drop_Tree(&tree);
 }
