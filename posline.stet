@@ -10,7 +10,10 @@ import ./src/framing {
   ends_where_the_grammar_does, holds_its_values, line_size, may_hide_binary, may_hold_binary,
 }
 import ./src/grammar
-import ./src/parser { implied_path, inherited, is_meant, means, read_command }
+import ./src/parser {
+  command_points, implied_path, inherited, is_meant, line_points, line_points_grow, means,
+  read_command,
+}
 import ./src/problems { BatchError, LineError }
 import ./src/ranges { max_range_points }
 import ./src/syntax { read_line }
@@ -74,6 +77,7 @@ export fn parse(tree: Tree, line: [u8]) -> List<Command> fails LineError {
       is_meant(tree, implied_path(phrases, done), phrases[done], commands[done])
     }
 
+    invariant room == 100_000 - line_points(phrases, commands, index)
     invariant every meant: List<Command> {
       if means(tree, line, meant) { identical(commands, meant[..index]) }
     }
@@ -84,12 +88,19 @@ export fn parse(tree: Tree, line: [u8]) -> List<Command> fails LineError {
       if means(tree, line, meant) { is_meant(tree, path, statement.phrase(), meant[index]) }
     }
 
+    prove every meant: List<Command> {
+      if means(tree, line, meant) { command_points(statement.phrase(), meant[index]) <= room }
+    } by {
+      line_points_grow(phrases, commands, meant, index, phrases.size)
+    }
+
     command = read_command(tree, path, statement, edit room) catch mistake {
       is_end_unknown =
         statements.any(each => each.arguments.any(typed => may_hide_binary(typed.token)))
       fail mistake.refusal(is_end_unknown)
     }
 
+    proof line_points_grow(phrases, commands, commands + [command], index, index + 1)
     commands.push(command)
     branch = branch_after(branch, path)
   }

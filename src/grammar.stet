@@ -187,6 +187,13 @@ pub spec fn items(text: [u8]) -> ([[u8]], [u8])? {
   preceded_by([first], items(after_blanks(try after(',', after_blanks(next)))))
 }
 
+// An item of a list is a range if it has a colon. Each of its parts may have blanks around it.
+pub spec fn is_range(item: [u8]) -> Bool { item.has(':') }
+
+pub spec fn range_parts(item: [u8]) -> [[u8]] {
+  item.parts(':').map(part => part.trim_chars(blanks))
+}
+
 // All that comes before the next punctuation, apart from any blanks at its end.
 pub spec fn bare(text: [u8]) -> ([u8], [u8])? {
   opaque

@@ -37,6 +37,8 @@ pub fn has_unit(text: [u8]) -> Bool { not Numeral.of(text).unit_name.is_empty() 
 
 // Returns the nearest F64 to a number such as `-1.5e3 um`, once its unit has been applied.
 pub fn read_number(text: [u8], units: [Unit]) -> F64 fails Problem {
+  claim if fails problem { problem is :wrong_type | :unknown_unit | :out_of_range }
+
   numeral = Numeral.of(text)
   (mantissa, exponent) = (numeral.mantissa, numeral.exponent)
   if mantissa.count(byte => byte == '.') > 1 or not mantissa.any(byte => byte.is_digit()) {
@@ -63,6 +65,8 @@ pub fn read_number(text: [u8], units: [Unit]) -> F64 fails Problem {
 // Returns a part of a range with no rounding, once its unit has been applied. It fails as
 // `read_number` does, or with `bad_range` if it has more digits or exponent than any range allows.
 pub fn read_exact(text: [u8], units: [Unit]) -> ExactDecimal fails Problem {
+  claim if fails problem { problem is not :bad_syntax | :line_end_unknown }
+
   _ = read_number(text, units)
 
   numeral = Numeral.of(text)
@@ -80,6 +84,11 @@ pub fn read_exact(text: [u8], units: [Unit]) -> ExactDecimal fails Problem {
 // The prover knows nothing of how std reads a float, so the claims take `read_number` as the rule.
 pub spec fn reads_as(text: [u8], units: [Unit], x: F64) -> Bool {
   read_number(text, units) returns found and identical(found, x)
+}
+
+// A proof's lists have no limit, but those that are passed to code have to fit in memory.
+pub spec fn can_be_read(text: [u8], units: [Unit]) -> Bool {
+  text.size <= Size.max_items() and units.size <= Size.max_items()
 }
 
 // Whether `name` can follow a number without being taken for a part of it, or for a separator.

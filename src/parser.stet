@@ -1,20 +1,29 @@
 // Turns a statement into a command of the tree.
+part proofs/parser
+
 import ./branch { Word }
 import ./commands { Command }
 import ./grammar { Phrase }
 import ./parameters { Value, permits }
 import ./problems { Mistake }
-import ./syntax { Statement }
+import ./syntax { Statement, Token }
 import ./tree { Tree }
-import ./values { denotes, read_value }
+import ./values { denotes, points_made, read_value }
 
 // `path` is the statement's whole path from the root, and `room` is how many more points the
 // line's ranges may make.
 pub fn read_command(tree: Tree, path: [Word], statement: Statement, edit room: Size) -> Command
     fails Mistake {
   claim if succeeds { is_meant(tree, path, statement.phrase(), result) }
+  claim if succeeds {
+    room == old room - command_points(statement.phrase(), result)
+  }
+
   claim every meant: Command {
-    if is_meant(tree, path, statement.phrase(), meant) { succeeds and identical(result, meant) }
+    if is_meant(tree, path, statement.phrase(), meant)
+        and command_points(statement.phrase(), meant) <= old room {
+      succeeds and identical(result, meant)
+    }
   }
 
   claim if fails mistake { mistake.problem is not :bad_syntax | :line_end_unknown }
@@ -37,30 +46,71 @@ pub fn read_command(tree: Tree, path: [Word], statement: Statement, edit room: S
       denotes(statement.arguments[done].token, declaration.parameters[done], values[done])
     }
 
+    invariant room == old room - value_points(statement.phrase().tokens, values, index)
     invariant every meant: Command {
       if is_meant(tree, path, statement.phrase(), meant) {
         identical(values, meant.values[..index])
       }
     }
 
+    prove every meant: Command {
+      if is_meant(tree, path, statement.phrase(), meant) {
+        value_points(statement.phrase().tokens, values, index)
+            + points_made(argument.token, meant.values[index])
+          <= command_points(statement.phrase(), meant)
+      }
+    } by {
+      value_points_grow(
+        statement.phrase().tokens,
+        values,
+        meant.values,
+        index,
+        statement.arguments.size,
+      )
+    }
+
+    spec before = values
     value = read_value(argument.token, declaration.parameters[index], edit room) catch problem {
       fail Mistake { problem, offset: argument.offset }
     }
 
     values.push(value)
+    proof value_points_grow(statement.phrase().tokens, before, values, index, index + 1)
   }
 
   Command { name: declaration.name, numbers, values }
 }
 
 // Whether `line` is well formed, and each of its phrases means the command in the same position.
+// Its ranges may make 100,000 points in all.
 pub spec fn means(tree: Tree, line: [u8], commands: [Command]) -> Bool {
   grammar.fits(line)
     and grammar.phrases(line) is some((phrases, _))
     and commands.size == phrases.size
+    and line_points(phrases, commands, phrases.size) <= 100_000
     and every index in 0..phrases.size {
       is_meant(tree, implied_path(phrases, index), phrases[index], commands[index])
     }
+}
+
+// How many points the ranges of the first `count` phrases make, if they mean these commands.
+pub spec fn line_points(phrases: [Phrase], commands: [Command], count: Int) -> Int {
+  claim result >= 0
+
+  if count <= 0 or count > min(phrases.size, commands.size) { return 0 }
+  line_points(phrases, commands, count - 1)
+    + command_points(phrases[count - 1], commands[count - 1])
+}
+
+pub spec fn command_points(phrase: Phrase, command: Command) -> Int {
+  value_points(phrase.tokens, command.values, phrase.tokens.size)
+}
+
+pub spec fn value_points(tokens: [Token], values: [Value], count: Int) -> Int {
+  claim result >= 0
+
+  if count <= 0 or count > min(tokens.size, values.size) { return 0 }
+  value_points(tokens, values, count - 1) + points_made(tokens[count - 1], values[count - 1])
 }
 
 // Whether `command` is a declared one that `path` spells, with the numbers that were typed in that

@@ -1,6 +1,7 @@
 // A range, such as `0:5:0.01`, which stands in a list for its points.
 import ./decimals { ExactDecimal, Exponent, common_power, is_allowed_multiple }
-import ./numbers { has_unit, number_text, read_exact, read_integer }
+import ./grammar
+import ./numbers { can_be_read, has_unit, number_text, read_exact, read_integer }
 import ./parameters { Unit }
 import ./problems { Problem }
 import ./syntax { range_parts }
@@ -14,8 +15,63 @@ data Range { first: Int, last: Int, step: Int }
 // A range of numbers, whose parts count multiples of 10 to the `power`.
 data NumberRange { multiples: Range, power: Exponent }
 
+// The next three say what a range stands for, for the claims. One that isn't valid has no points.
+spec fn points_between(first: Int, last: Int, step: Int) -> [Int] {
+  opaque
+
+  claim every point in result { min(first, last) <= point <= max(first, last) }
+
+  distance = max(first, last) - min(first, last)
+  if step <= 0 or distance % step != 0 { return [] }
+  range_list(0, distance / step + 1)
+    .map(n => if last < first { first - n * step } else { first + n * step })
+}
+
+pub spec fn integer_points(text: [u8]) -> [Int] {
+  opaque
+
+  parts = grammar.range_parts(text)
+  if parts.size != 2 and parts.size != 3 { return [] }
+  first = parts[0].to_int() else return []
+  last = parts[1].to_int() else return []
+  step = (if parts.size == 3 { parts[2].to_int() } else { 1 }) else return []
+  points_between(first, last, step)
+}
+
+// This takes `NumberRange.read` as the rule for the parts, as `reads_as` takes `read_number`.
+pub spec fn number_points(text: [u8], units: [Unit]) -> [F64] {
+  opaque
+
+  if can_be_read(text, units) and NumberRange.read(text, units) returns range {
+    points_between(range.multiples.first, range.multiples.last, range.multiples.step)
+      .map(multiple => nearest(multiple, range.power))
+  } else {
+    []
+  }
+}
+
+// A proof's integers have no limit, but a point is between two that fit in an Int.
+spec fn nearest(multiple: Int, power: Exponent) -> F64 {
+  if Int.min_value() <= multiple <= Int.max_value() {
+    F64.from_decimal(multiple, power)
+  } else {
+    0.0
+  }
+}
+
 // Fails, before it builds anything, if there are more than `room` points.
 fn Range.points(self, room: Int) -> List<Int> fails Problem {
+  claim succeeds == (0 < points_between(@first, @last, @step).size <= room)
+  claim if succeeds { result == points_between(@first, @last, @step) }
+  claim if fails problem { problem is :bad_range | :too_large }
+
+  // A scan starts and stops just where it was told to, and never goes beyond either end.
+  claim if succeeds {
+    result.first() == @first
+      and result.last() == @last
+      and every point in result { min(@first, @last) <= point <= max(@first, @last) }
+  }
+
   // The ends can be further apart than an Int holds.
   distance = (i128(@last) - @first).abs()
   if @step <= 0 or distance % @step != 0 { fail :bad_range }
@@ -28,6 +84,10 @@ fn Range.points(self, room: Int) -> List<Int> fails Problem {
 
 // Returns the points of `first:last:step` or `first:last`, if there are at most `room`.
 pub fn read_integer_range(text: [u8], room: Int) -> List<Int> fails Problem {
+  claim succeeds == (0 < integer_points(text).size <= room)
+  claim if succeeds { result == integer_points(text) }
+  claim if fails problem { problem is not :bad_syntax | :line_end_unknown }
+
   parts = range_parts(text)
   if parts.size is not 2..=3 or parts.any(part => part.is_empty()) { fail :bad_range }
 
@@ -37,11 +97,17 @@ pub fn read_integer_range(text: [u8], room: Int) -> List<Int> fails Problem {
 
 // Returns the points of `first:last:step`, if there are at most `room`. Each is rounded only once.
 pub fn read_number_range(text: [u8], units: [Unit], room: Int) -> List<F64> fails Problem {
+  claim succeeds == (0 < number_points(text, units).size <= room)
+  claim if succeeds { identical(result, number_points(text, units)) }
+  claim if fails problem { problem is not :bad_syntax | :line_end_unknown }
+
   range = NumberRange.read(text, units)
   range.multiples.points(room).map(multiple => F64.from_decimal(multiple, range.power))
 }
 
 fn NumberRange.read(text: [u8], units: [Unit]) -> NumberRange fails Problem {
+  claim if fails problem { problem is not :bad_syntax | :line_end_unknown }
+
   [first, last, step] = range_parts(text) else fail :bad_range
   if first.is_empty() or last.is_empty() or step.is_empty() { fail :bad_range }
   exact = [read_exact(first, units), read_exact(last, units), read_exact(step, units)]

@@ -211,6 +211,8 @@ fn Reader.list(edit self) -> List<[u8]> fails Mistake {
 pub fn is_range(item: [u8]) -> Bool { item.has(':') }
 
 pub fn range_parts(item: [u8]) -> List<[u8]> {
+  claim result == grammar.range_parts(item)
+
   item.split(':').list().map(part => part.trim_chars(blanks))
 }
 

@@ -3,7 +3,7 @@ part proofs/values
 
 import ./grammar { fits }
 import ./keywords
-import ./lists { read_integers, read_numbers, write_list }
+import ./lists { integers_in, numbers_in, read_integers, read_numbers, single_count, write_list }
 import ./numbers { number_text, read_integer, read_number, reads_as, written_bytes }
 import ./parameters { Parameter, Value, permits }
 import ./problems { Problem }
@@ -22,11 +22,32 @@ pub spec fn denotes(token: Token, parameter: Parameter, value: Value) -> Bool {
     (:bare(word), :choice(_), :choice(chosen)) => keywords.answers_to(chosen, word)
     (:quoted(typed), :text(_), :text(bytes)) => typed == bytes
     (:block(typed), :binary(_), :binary(bytes)) => typed == bytes
-    (:list(typed), :integers(_), :integers(items)) => typed.size == items.size
-      and every i in 0..items.size { parsed_int(typed[i]) == items[i] }
-    (:list(typed), :numbers(list), :numbers(items)) => typed.size == items.size
-      and every i in 0..items.size { reads_as(typed[i], list.item.units, items[i]) }
+    (:list(typed), :integers(_), :integers(items)) => (every text in typed {
+      integers_in(text).size > 0
+    }) and items == typed.flat_map(text => integers_in(text))
+    (:list(typed), :numbers(list), :numbers(items)) => (every text in typed {
+      numbers_in(text, list.item.units).size > 0
+    }) and identical(items, typed.flat_map(text => numbers_in(text, list.item.units)))
     else => false
+  }
+}
+
+// How many points the ranges of `token` make, if it stands for `value`. Those are all of the
+// value's items that weren't typed singly.
+pub spec fn points_made(token: Token, value: Value) -> Int {
+  opaque
+
+  claim result >= 0
+
+  :list(typed) = token else return 0
+  max(item_count(value) - single_count(typed), 0)
+}
+
+pub spec fn item_count(value: Value) -> Int {
+  match value {
+    :integers(items) => items.size
+    :numbers(items) => items.size
+    else => 0
   }
 }
 
@@ -37,8 +58,11 @@ pub fn read_value(token: Token, parameter: Parameter, edit room: Size) -> Value 
     permits(parameter, result) and denotes(token, parameter, result)
   }
 
+  claim if succeeds { room == old room - points_made(token, result) }
   claim every meant: Value {
-    if permits(parameter, meant) and denotes(token, parameter, meant) {
+    if permits(parameter, meant)
+        and denotes(token, parameter, meant)
+        and points_made(token, meant) <= old room {
       succeeds and identical(result, meant)
     }
   }
