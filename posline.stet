@@ -11,8 +11,8 @@ import ./src/framing {
 }
 import ./src/grammar
 import ./src/parser {
-  command_points, implied_path, inherited, is_meant, line_points, line_points_grow, means,
-  read_command,
+  command_points, has_few_items, implied_path, list_items, inherited, is_meant, line_points,
+  line_points_grow, means, read_command,
 }
 import ./src/problems { BatchError, LineError }
 import ./src/ranges { max_range_points }
@@ -28,6 +28,13 @@ export fn parse(tree: Tree, line: [u8]) -> List<Command> fails LineError {
   claim if succeeds { means(tree, line, result) }
   claim every meant: List<Command> {
     if means(tree, line, meant) { succeeds and identical(result, meant) }
+  }
+
+  // A short line can't make an enormous list, or many large ones, whatever sizes were declared.
+  claim if succeeds {
+    result.sum(command => list_items(command)) <= line.size + 100_000
+  } by {
+    has_few_items(tree, line, result)
   }
 
   // The caller is told to stop whenever a malformed line may have cut a binary value short.

@@ -18,6 +18,12 @@ pub fn read_integer(text: [u8]) -> Int fails Problem {
   text.to_int() else fail :out_of_range
 }
 
+// What `read_integer` accepts, for the claims.
+pub spec fn integer_in(text: [u8]) -> Int? {
+  n = try parsed_int(text)
+  if Int.min_value() <= n <= Int.max_value() { n } else { none }
+}
+
 // A number as it's typed. `-1.5e3 um` has the parts `-1.5`, `e3` and `um`.
 data Numeral { mantissa: [u8], exponent: [u8], unit_name: [u8] }
 

@@ -4,6 +4,7 @@ part proofs/parser
 import ./branch { Word }
 import ./commands { Command }
 import ./grammar { Phrase }
+import ./lists { item_count }
 import ./parameters { Value, permits }
 import ./problems { Mistake }
 import ./syntax { Statement, Token }
@@ -112,6 +113,9 @@ pub spec fn value_points(tokens: [Token], values: [Value], count: Int) -> Int {
   if count <= 0 or count > min(tokens.size, values.size) { return 0 }
   value_points(tokens, values, count - 1) + points_made(tokens[count - 1], values[count - 1])
 }
+
+// How many items a command's lists have in all.
+pub spec fn list_items(command: Command) -> Int { command.values.sum(value => item_count(value)) }
 
 // Whether `command` is a declared one that `path` spells, with the numbers that were typed in that
 // path, and the values that were typed in `phrase`.

@@ -1,7 +1,11 @@
 // A range, such as `0:5:0.01`, which stands in a list for its points.
+part proofs/ranges
+
 import ./decimals { ExactDecimal, Exponent, common_power, is_allowed_multiple }
 import ./grammar
-import ./numbers { can_be_read, has_unit, number_text, read_exact, read_integer }
+import ./numbers {
+  can_be_read, has_unit, integer_in, number_text, read_exact, read_integer, written_bytes,
+}
 import ./parameters { Unit }
 import ./problems { Problem }
 import ./syntax { range_parts }
@@ -32,9 +36,9 @@ pub spec fn integer_points(text: [u8]) -> [Int] {
 
   parts = grammar.range_parts(text)
   if parts.size != 2 and parts.size != 3 { return [] }
-  first = parts[0].to_int() else return []
-  last = parts[1].to_int() else return []
-  step = (if parts.size == 3 { parts[2].to_int() } else { 1 }) else return []
+  first = integer_in(parts[0]) else return []
+  last = integer_in(parts[1]) else return []
+  step = (if parts.size == 3 { integer_in(parts[2]) } else { 1 }) else return []
   points_between(first, last, step)
 }
 
@@ -43,11 +47,11 @@ pub spec fn number_points(text: [u8], units: [Unit]) -> [F64] {
   opaque
 
   if can_be_read(text, units) and NumberRange.read(text, units) returns range {
-    points_between(range.multiples.first, range.multiples.last, range.multiples.step)
+    return points_between(range.multiples.first, range.multiples.last, range.multiples.step)
       .map(multiple => nearest(multiple, range.power))
-  } else {
-    []
   }
+
+  []
 }
 
 // A proof's integers have no limit, but a point is between two that fit in an Int.
@@ -128,26 +132,53 @@ fn NumberRange.read(text: [u8], units: [Unit]) -> NumberRange fails Problem {
 // A range as it's written, and how many of a list's items it stands for.
 pub data Stretch { text: Text, count: Size }
 
+// Whether this is a range for some of the first `size` items, with nothing that would end it early.
+pub spec fn Stretch.is_within(self, size: Int) -> Bool {
+  0 < @count <= size
+    and grammar.is_range(@text)
+    and every byte in @text.bytes { byte == ':' or written_bytes.has(byte) }
+}
+
 // A range is never shorter than two items, since it spells both of them.
 const min_stretch = 3
 
 // Returns the range that gives the most of the first `items`, if that's enough to matter.
 pub fn integer_stretch(items: [Int]) -> Stretch? {
+  claim if result is some(stretch) {
+    stretch.is_within(items.size) and integer_points(stretch.text) == items[..stretch.count]
+  }
+
   if items.size < min_stretch { return none }
   stride = i128(items[1]) - items[0]
   if stride == 0 { return none }
 
   var count = 2
-  while count < items.size and i128(items[count]) - items[count - 1] == stride { count += 1 }
+  while count < items.size and i128(items[count]) - items[count - 1] == stride {
+    invariant 2 <= count <= items.size
+    invariant every n in 0..count { items[n] == items[0] + n * stride }
+
+    count += 1
+  }
+
   if count < min_stretch { return none }
 
   ends = "{items[0]}:{items[count - 1]}"
   step = Int(stride.abs())
-  Stretch { text: if step == 1 { ends } else { "{ends}:{step}" }, count }
+  text = if step == 1 { ends } else { "{ends}:{step}" }
+  proof integer_range_reads_back(text, items[0], items[count - 1], step)
+  proof even_items_are_points(items[..count], stride)
+  Stretch { text, count }
 }
 
 // Does the same for numbers, which the range has to give bit for bit.
 pub fn number_stretch(items: [F64]) -> Stretch? {
+  claim if result is some(stretch) { stretch.is_within(items.size) }
+  claim if result is some(stretch) {
+    every units: List<Unit> {
+      identical(number_points(stretch.text, units), items[..stretch.count])
+    }
+  }
+
   (range, count) = try NumberRange.longest(items)
   first = try number_text(items[0])
   last = try number_text(items[count - 1])
@@ -160,12 +191,20 @@ pub fn number_stretch(items: [F64]) -> Stretch? {
     return none
   }
 
+  prove every units: List<Unit> {
+    identical(number_points(text, units), number_points(text, []))
+  } by {
+    needs_no_units(text, units)
+  }
+
   Stretch { text, count }
 }
 
 // A point has at most 15 digits, so its double is written as just those. That makes the first two
 // items settle the only range that could give them.
 fn NumberRange.longest(items: [F64]) -> (NumberRange, Size)? {
+  claim if result is some((_, count)) { 0 < count <= items.size }
+
   if items.size < min_stretch { return none }
   exact = [try ExactDecimal.of(items[0]), try ExactDecimal.of(items[1])]
   power = try common_power(exact)

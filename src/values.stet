@@ -3,7 +3,10 @@ part proofs/values
 
 import ./grammar { fits }
 import ./keywords
-import ./lists { integers_in, numbers_in, read_integers, read_numbers, single_count, write_list }
+import ./lists {
+  integers_in, integers_read_back, is_bare, item_count, number_bytes, numbers_in, numbers_read_back,
+  pieces, read_integers, read_numbers, single_count, write_list, written_points,
+}
 import ./numbers { number_text, read_integer, read_number, reads_as, written_bytes }
 import ./parameters { Parameter, Value, permits }
 import ./problems { Problem }
@@ -41,14 +44,6 @@ pub spec fn points_made(token: Token, value: Value) -> Int {
 
   :list(typed) = token else return 0
   max(item_count(value) - single_count(typed), 0)
-}
-
-pub spec fn item_count(value: Value) -> Int {
-  match value {
-    :integers(items) => items.size
-    :numbers(items) => items.size
-    else => 0
-  }
 }
 
 // `room` is how many more points the line's ranges may make.
@@ -99,7 +94,9 @@ fn read_choice(word: [u8], choices: [Text]) -> Text fails Problem {
 // how many points its ranges make.
 pub fn write_value(edit out: List<u8>, value: Value, with_ranges: Bool) -> Size fails Problem {
   claim if succeeds {
-    out == old out + value_bytes(value) and has_exact_text(value)
+    out == old out + value_bytes(value, with_ranges)
+      and has_exact_text(value)
+      and result == written_points(value, with_ranges)
   }
 
   claim if fails problem { problem == :unwritable_number and not has_exact_text(value) }

@@ -4,13 +4,18 @@ part proofs/writer
 import ./branch { Header, Word, branch_after }
 import ./commands { Command }
 import ./grammar { Phrase, fits }
+import ./lists { written_points }
 import ./parameters { Parameter, Value, permits }
-import ./parser { implied_path, inherited, is_meant, is_starred, means }
+import ./parser {
+  implied_path, inherited, is_meant, is_starred, line_points, means, command_points, value_points,
+}
 import ./problems { BatchError, Problem }
 import ./ranges { max_range_points }
+import ./syntax { Token }
 import ./tree { Tree, is_unambiguous }
 import ./values {
-  denotes, has_exact_text, joins_first_part, value_bytes, value_reads_back, write_value,
+  denotes, has_exact_text, joins_first_part, points_made, value_bytes, value_reads_back,
+  write_value,
 }
 
 pub data Line {
@@ -51,6 +56,7 @@ pub fn fill_line(tree: Tree, commands: [Command], start: Size, limit: Int) -> Li
       steps[done].is_valid(tree) and identical(steps[done].command, commands[start + done])
     }
 
+    invariant points == steps_points(steps) and 0 <= points <= 100_000
     invariant are_linked(steps) and branch == branch_at(steps, count)
 
     command = commands[index]
@@ -89,18 +95,29 @@ pub spec fn cannot_be_written(tree: Tree, command: Command, limit: Int) -> Bool 
   not tree.allows(command)
     or (any value in command.values { not has_exact_text(value) })
     or (tree.path_to(command) returns words
-      and statement_bytes(Header { is_rooted: false, words }, command).size + 1 > limit)
+      and statement_bytes(Header { is_rooted: false, words }, command, has_ranges(command)).size + 1
+        > limit)
 }
 
 // No receiver would take a command whose own ranges make too many points, so it's given none.
 fn statement(header: Header, command: Command) -> Written fails Problem {
+  claim succeeds == every value in command.values { has_exact_text(value) }
+  claim if succeeds {
+    result.bytes == statement_bytes(header, command, has_ranges(command))
+      and result.points == statement_points(command)
+      and 0 <= result.points <= 100_000
+  }
+
   short = spell(header, command, with_ranges: true)
   if short.points <= max_range_points { short } else { spell(header, command, with_ranges: false) }
 }
 
 fn spell(header: Header, command: Command, with_ranges: Bool) -> Written fails Problem {
   claim succeeds == every value in command.values { has_exact_text(value) }
-  claim if succeeds { result.bytes == statement_bytes(header, command) }
+  claim if succeeds {
+    result.bytes == statement_bytes(header, command, with_ranges)
+      and result.points == arguments_points(command.values, with_ranges)
+  }
 
   var out = List<u8>()
   if header.is_rooted { out.push(':') }
@@ -117,7 +134,9 @@ fn spell(header: Header, command: Command, with_ranges: Bool) -> Written fails P
   spec head = out
   var points: i128 = 0
   for index, value in command.values {
-    invariant out == head + arguments_bytes(command.values[..index])
+    invariant out == head + arguments_bytes(command.values[..index], with_ranges)
+    invariant points == arguments_points(command.values[..index], with_ranges)
+    invariant 0 <= points <= index * (1 << 56)
 
     out.push(if index == 0 { ' ' } else { ',' })
     points += write_value(edit out, value, with_ranges)

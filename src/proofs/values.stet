@@ -2,7 +2,7 @@
 part of values
 
 // What `write_value` appends.
-pub spec fn value_bytes(value: Value) -> [u8] {
+pub spec fn value_bytes(value: Value, with_ranges: Bool) -> [u8] {
   opaque
 
   match value {
@@ -12,13 +12,8 @@ pub spec fn value_bytes(value: Value) -> [u8] {
     :choice(keyword) => keywords.short_spelling(keyword)
     :text(text) => text_bytes(text)
     :binary(bytes) => binary_bytes(bytes)
-    :integers(items) => list_bytes(items.map(n => signed_decimal(n)))
-    :numbers(items) => list_bytes(items.map(x => number_bytes(x)))
+    :integers(_) | :numbers(_) => list_bytes(pieces(value, with_ranges, 0))
   }
-}
-
-spec fn number_bytes(x: F64) -> [u8] {
-  if number_text(x) is some(text) { text.bytes } else { [] }
 }
 
 spec fn text_bytes(text: [u8]) -> [u8] {
@@ -42,43 +37,42 @@ pub spec fn is_split(text: [u8], written: [u8], rest: [u8]) -> Bool {
   fits(text) and text == written + rest and rest.first() is some(',' | ';' | ')' | '\n')
 }
 
-spec fn is_bare(word: [u8]) -> Bool {
-  word.size > 0 and every byte in word {
-    not grammar.punctuation.has(byte) and not grammar.blanks.has(byte)
-  }
-}
-
-pub proof fn value_reads_back(text: [u8], parameter: Parameter, value: Value, rest: [u8]) {
-  require is_split(text, value_bytes(value), rest)
+pub proof fn value_reads_back(
+  text: [u8],
+  parameter: Parameter,
+  value: Value,
+  with_ranges: Bool,
+  rest: [u8],
+) {
+  require is_split(text, value_bytes(value, with_ranges), rest)
   require is_unambiguous(parameter), permits(parameter, value), has_exact_text(value)
   claim grammar.token(text) is some((token, left))
     and left == rest
     and denotes(token, parameter, value)
+    and points_made(token, value) == written_points(value, with_ranges)
   claim not grammar.blanks.has(text[0]) and text[0] is not ';' | '\n'
 
-  unfold value_bytes(value)
+  unfold value_bytes(value, with_ranges)
   if value is :integer(n) {
     integer_reads_back(n)
     bare_reads_back(text, signed_decimal(n), rest)
   }
 
   if value is :number(_) | :boolean(_) | :choice(_) {
-    bare_reads_back(text, value_bytes(value), rest)
+    bare_reads_back(text, value_bytes(value, with_ranges), rest)
   }
 
   if value is :text(bytes) { text_reads_back(text, bytes, rest) }
   if value is :binary(bytes) { binary_reads_back(text, bytes, rest) }
   if value is :integers(items) {
-    prove every n in items {
-      is_bare(signed_decimal(n)) and parsed_int(signed_decimal(n)) == n
-    } by {
-      integer_reads_back(n)
-    }
-
-    list_reads_back(text, items.map(n => signed_decimal(n)), rest)
+    integers_read_back(value, items, with_ranges, 0)
+    list_reads_back(text, pieces(value, with_ranges, 0), rest)
   }
 
-  if value is :numbers(items) { list_reads_back(text, items.map(x => number_bytes(x)), rest) }
+  if value is :numbers(items) and parameter is :numbers(list) {
+    numbers_read_back(value, items, list.item.units, with_ranges, 0)
+    list_reads_back(text, pieces(value, with_ranges, 0), rest)
+  }
 }
 
 proof fn integer_reads_back(n: Int) {

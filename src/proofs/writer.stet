@@ -34,16 +34,16 @@ spec fn are_linked(steps: [Step]) -> Bool {
 
 // ## The bytes that are written
 
-spec fn joined_steps(steps: [Step]) -> [u8] {
-  steps.map(step => statement_bytes(step.header, step.command)).join(";")
-}
+spec fn joined_steps(steps: [Step]) -> [u8] { steps.map(step => step.bytes()).join(";") }
 
-spec fn statement_bytes(header: Header, command: Command) -> [u8] {
+spec fn Step.bytes(self) -> [u8] { statement_bytes(@header, @command, has_ranges(@command)) }
+
+spec fn statement_bytes(header: Header, command: Command, with_ranges: Bool) -> [u8] {
   opaque
 
   header_bytes(header)
     + (if command.name.ends_with("?") { "?" } else { "" })
-    + arguments_bytes(command.values)
+    + arguments_bytes(command.values, with_ranges)
 }
 
 spec fn header_bytes(header: Header) -> [u8] {
@@ -56,18 +56,38 @@ spec fn word_bytes(word: Word) -> [u8] {
   word.spelling + if word.number is some(number) { signed_decimal(number) } else { [] }
 }
 
-spec fn arguments_bytes(arguments: [Value]) -> [u8] {
-  if arguments.is_empty() { [] } else { " " + joined_values(arguments) }
+spec fn arguments_bytes(arguments: [Value], with_ranges: Bool) -> [u8] {
+  if arguments.is_empty() { [] } else { " " + joined_values(arguments, with_ranges) }
 }
 
-spec fn joined_values(arguments: [Value]) -> [u8] { arguments.map(value_bytes).join(",") }
+spec fn joined_values(arguments: [Value], with_ranges: Bool) -> [u8] {
+  arguments.map(value => value_bytes(value, with_ranges)).join(",")
+}
+
+// ## The points that their ranges make
+
+spec fn has_ranges(command: Command) -> Bool { arguments_points(command.values, true) <= 100_000 }
+
+spec fn steps_points(steps: [Step]) -> Int { steps.sum(step => statement_points(step.command)) }
+
+spec fn statement_points(command: Command) -> Int {
+  opaque
+
+  arguments_points(command.values, has_ranges(command))
+}
+
+spec fn arguments_points(arguments: [Value], with_ranges: Bool) -> Int {
+  claim result >= 0 and (with_ranges or result == 0)
+
+  arguments.sum(value => written_points(value, with_ranges))
+}
 
 proof fn adds_step(steps: [Step], step: Step) {
   require are_linked(steps), step.branch == branch_at(steps, steps.size)
   claim are_linked(steps + [step])
+  claim steps_points(steps + [step]) == steps_points(steps) + statement_points(step.command)
   claim joined_steps(steps + [step])
-    == (if steps.is_empty() { [] } else { joined_steps(steps) + ";" })
-      + statement_bytes(step.header, step.command)
+    == (if steps.is_empty() { [] } else { joined_steps(steps) + ";" }) + step.bytes()
 }
 
 // ## Reading them back
@@ -76,7 +96,8 @@ proof fn line_reads_back(tree: Tree, text: [u8], steps: [Step], commands: [Comma
   require fits(text),
     text == joined_steps(steps) + "\n",
     are_linked(steps),
-    0 < steps.size == commands.size
+    0 < steps.size == commands.size,
+    steps_points(steps) <= 100_000
   require every index, step in steps {
     step.is_valid(tree) and identical(step.command, commands[index])
   }
@@ -88,7 +109,33 @@ proof fn line_reads_back(tree: Tree, text: [u8], steps: [Step], commands: [Comma
     prove every index in 0..steps.size { implied_path(phrases, index) == steps[index].path } by {
       path_is_implied(tree, phrases, steps, index)
     }
+
+    steps_add_up(phrases, commands, steps, steps.size)
   }
+}
+
+proof fn steps_add_up(phrases: [Phrase], commands: [Command], steps: [Step], count: Int) {
+  require 0 <= count <= steps.size, phrases.size == steps.size, commands.size == steps.size
+  require every index, step in steps {
+    command_points(phrases[index], commands[index]) == statement_points(step.command)
+  }
+
+  decreases count
+  claim line_points(phrases, commands, count) == steps_points(steps[..count])
+
+  if count > 0 { steps_add_up(phrases, commands, steps, count - 1) }
+}
+
+proof fn values_add_up(tokens: [Token], arguments: [Value], with_ranges: Bool, count: Int) {
+  require 0 <= count <= arguments.size, tokens.size == arguments.size
+  require every index, value in arguments {
+    points_made(tokens[index], value) == written_points(value, with_ranges)
+  }
+
+  decreases count
+  claim value_points(tokens, arguments, count) == arguments_points(arguments[..count], with_ranges)
+
+  if count > 0 { values_add_up(tokens, arguments, with_ranges, count - 1) }
 }
 
 proof fn path_is_implied(tree: Tree, phrases: [Phrase], steps: [Step], index: Int) {
@@ -111,30 +158,36 @@ proof fn steps_read_back(tree: Tree, text: [u8], steps: [Step]) {
     and every index, step in steps {
       phrases[index].header == step.header
         and is_meant(tree, step.path, phrases[index], step.command)
+        and command_points(phrases[index], step.command) == statement_points(step.command)
     }
 
-  first = statement_bytes(steps[0].header, steps[0].command)
-  joins_first_part(steps.map(step => statement_bytes(step.header, step.command)), ';')
+  first = steps[0].bytes()
+  joins_first_part(steps.map(step => step.bytes()), ';')
   step_reads_back(tree, text, steps[0], text[first.size..])
   if steps.size > 1 { steps_read_back(tree, text[first.size + 1..], steps[1..]) }
 }
 
 proof fn step_reads_back(tree: Tree, text: [u8], step: Step, rest: [u8]) {
-  require fits(text),
-    text == statement_bytes(step.header, step.command) + rest,
-    ends_phrase(rest),
-    step.is_valid(tree)
+  require fits(text), text == step.bytes() + rest, ends_phrase(rest), step.is_valid(tree)
   claim grammar.phrase(text) is some((phrase, left))
     and left == rest
     and phrase.header == step.header
     and is_meant(tree, step.path, phrase, step.command)
+    and command_points(phrase, step.command) == statement_points(step.command)
   claim grammar.after_blanks(text) == text and not grammar.is_end(text)
 
   is_query = step.command.name.ends_with("?")
   if tree.commands.entry_list().first_where(
     each => each.key.is_typed_as(step.path, is_query) and each.value.allows(step.command)
   ) is some(entry) {
-    phrase_reads_back(text, step.header, step.command, entry.value.parameters, rest)
+    phrase_reads_back(
+      text,
+      step.header,
+      step.command,
+      entry.value.parameters,
+      has_ranges(step.command),
+      rest,
+    )
   }
 }
 
@@ -153,48 +206,69 @@ proof fn phrase_reads_back(
   header: Header,
   command: Command,
   parameters: [Parameter],
+  with_ranges: Bool,
   rest: [u8],
 ) {
-  require fits(text), text == statement_bytes(header, command) + rest, ends_phrase(rest)
+  require fits(text),
+    text == statement_bytes(header, command, with_ranges) + rest,
+    ends_phrase(rest)
   require is_header(header), are_writable(parameters, command.values)
   claim grammar.phrase(text) is some((phrase, left))
     and left == rest
     and phrase.header == header
     and phrase.is_query == command.name.ends_with("?")
     and phrase.tokens.size == parameters.size
+    and command_points(phrase, command) == arguments_points(command.values, with_ranges)
     and every index, value in command.values {
       denotes(phrase.tokens[index], parameters[index], value)
     }
 
   claim text.first() is some(':' | '*' | 'A'..='Z' | 'a'..='z')
 
-  unfold statement_bytes(header, command)
+  unfold statement_bytes(header, command, with_ranges)
   mark = text[header_bytes(header).size..]
   gap = mark[Int(command.name.ends_with("?"))..]
-  prove gap == arguments_bytes(command.values) + rest
+  prove gap == arguments_bytes(command.values, with_ranges) + rest
   header_reads_back(text, header, mark)
-  if command.values.size > 0 { values_read_back(gap[1..], parameters, command.values, rest) }
+  if command.values.size > 0 {
+    values_read_back(gap[1..], parameters, command.values, with_ranges, rest)
+  }
+
   unfold grammar.phrase(text)
+  if grammar.phrase(text) is some((phrase, _)) {
+    values_add_up(phrase.tokens, command.values, with_ranges, parameters.size)
+  }
 }
 
-proof fn values_read_back(text: [u8], parameters: [Parameter], arguments: [Value], rest: [u8]) {
-  require fits(text), text == joined_values(arguments) + rest, ends_phrase(rest)
+proof fn values_read_back(
+  text: [u8],
+  parameters: [Parameter],
+  arguments: [Value],
+  with_ranges: Bool,
+  rest: [u8],
+) {
+  require fits(text), text == joined_values(arguments, with_ranges) + rest, ends_phrase(rest)
   require arguments.size > 0, are_writable(parameters, arguments)
   decreases arguments.size
   claim grammar.tokens(text) is some((tokens, left))
     and left == rest
     and tokens.size == arguments.size
-    and every index, value in arguments { denotes(tokens[index], parameters[index], value) }
+    and every index, value in arguments {
+      denotes(tokens[index], parameters[index], value)
+        and points_made(tokens[index], value) == written_points(value, with_ranges)
+    }
+
   claim text.first() is some(first) and not grammar.blanks.has(first) and not ends_phrase(text)
 
-  size = value_bytes(arguments[0]).size
-  joins_first_part(arguments.map(value_bytes), ',')
-  value_reads_back(text, parameters[0], arguments[0], text[size..])
+  size = value_bytes(arguments[0], with_ranges).size
+  joins_first_part(arguments.map(value => value_bytes(value, with_ranges)), ',')
+  value_reads_back(text, parameters[0], arguments[0], with_ranges, text[size..])
   prove grammar.after_blanks(text[size..]) == text[size..]
   if arguments.size > 1 {
-    prove arguments.map(value_bytes)[1..] == arguments[1..].map(value_bytes)
+    prove arguments.map(value => value_bytes(value, with_ranges))[1..]
+      == arguments[1..].map(value => value_bytes(value, with_ranges))
     prove text[size..] == "," + text[size + 1..]
-    values_read_back(text[size + 1..], parameters[1..], arguments[1..], rest)
+    values_read_back(text[size + 1..], parameters[1..], arguments[1..], with_ranges, rest)
     prove grammar.after_blanks(text[size + 1..]) == text[size + 1..]
   }
 }
