@@ -70,13 +70,11 @@ pub fn read_command(tree: Tree, path: [Word], statement: Statement, edit room: S
       )
     }
 
-    spec before = values
     value = read_value(argument.token, declaration.parameters[index], edit room) catch problem {
       fail Mistake { problem, offset: argument.offset }
     }
 
     values.push(value)
-    proof value_points_grow(statement.phrase().tokens, before, values, index, index + 1)
   }
 
   Command { name: declaration.name, numbers, values }

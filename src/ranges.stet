@@ -154,7 +154,6 @@ pub fn integer_stretch(items: [Int]) -> Stretch? {
 
   var count = 2
   while count < items.size and i128(items[count]) - items[count - 1] == stride {
-    invariant 2 <= count <= items.size
     invariant every n in 0..count { items[n] == items[0] + n * stride }
 
     count += 1

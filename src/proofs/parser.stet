@@ -6,10 +6,6 @@ proof fn value_points_grow(tokens: [Token], start: [Value], all: [Value], done: 
   require 0 <= done < count <= min(tokens.size, all.size), identical(start, all[..done])
   claim value_points(tokens, start, done) == value_points(tokens, all, done)
   claim value_points(tokens, all, done + 1) <= value_points(tokens, all, count)
-
-  prove every n in 0..=done {
-    value_points(tokens, start, n) == value_points(tokens, all, n)
-  }
 }
 
 pub proof fn line_points_grow(
@@ -22,10 +18,6 @@ pub proof fn line_points_grow(
   require 0 <= done < count <= min(phrases.size, all.size), identical(start, all[..done])
   claim line_points(phrases, start, done) == line_points(phrases, all, done)
   claim line_points(phrases, all, done + 1) <= line_points(phrases, all, count)
-
-  prove every n in 0..=done {
-    line_points(phrases, start, n) == line_points(phrases, all, n)
-  }
 }
 
 // Each item is either a point of a range, or was typed in at least one byte.
@@ -117,10 +109,8 @@ proof fn tokens_take_bytes(text: [u8]) {
     tokens.sum(token => typed_items(token)) <= text.size - rest.size
   }
 
-  if grammar.token(text) is some((token, rest)) {
-    prove typed_items(token) <= text.size - rest.size
-    if grammar.after(',', grammar.after_blanks(rest)) is some(next) {
-      tokens_take_bytes(grammar.after_blanks(next))
-    }
+  if grammar.token(text) is some((_, rest))
+      and grammar.after(',', grammar.after_blanks(rest)) is some(next) {
+    tokens_take_bytes(grammar.after_blanks(next))
   }
 }

@@ -35,7 +35,6 @@ proof fn needs_no_units(text: [u8], units: List<Unit>) {
   require can_be_read(text, units), number_points(text, []).size > 0
   claim identical(number_points(text, units), number_points(text, []))
 
-  unfold number_points(text, [])
   unfold number_points(text, units)
   prove NumberRange.read(text, []) returns _
   parts_need_no_units(text, units)
@@ -47,6 +46,7 @@ proof fn parts_need_no_units(text: [u8], units: List<Unit>) {
     NumberRange.read(text, units) returns found and found == range
   }
 
+  // Only the parts are read with the units, and each of the three is read alike.
   if grammar.range_parts(text) is [first, last, step] {
     part_needs_no_units(first, units)
     part_needs_no_units(last, units)
