@@ -53,23 +53,20 @@ Where the spec is silent, the library follows SCPI, apart from the first two rul
 - A batch that takes several lines isn't all-or-nothing at the receiver. Each of its lines is.
 
 ### Ranges in a list
-- A range's points are worked out in exact decimals, after units, and then each becomes the nearest
-  double. One that's exactly zero is 0, even if it's an end that was typed as `-0`.
+- A point that's exactly zero is 0, even if it's an end that was typed as `-0`.
 - Each part has to be valid by itself, so an integer's step fits in an `int64_t`, and a step of `1e999`
   gives `out_of_range`. The declared limits don't apply to the step.
 - A part counts as typed, and not as it would be rounded. So `1e-999` isn't 0, and gives `bad_range`.
 - Equal ends give one point, but still need a valid step, so `5:5:0` gives `bad_range`.
 - Only the points of ranges count toward a line's 100,000. `5:5` counts as one, and `5` as none.
-- An end outside the declared limits gives `out_of_range`, and a part that isn't valid gives the problem
-  that it would give alone. The list that passes its declared size or the line's 100,000 points gives
-  `too_large`, and any other fault gives `bad_range`. The offset is the list's. Of several faults in one
-  list, any may be reported.
+- A part that isn't valid gives the problem that it would give alone, but an empty part or a fourth
+  gives `bad_range`. The offset is the list's. Of several faults in one list, any may be reported.
+- Outside a list, `1:3:1` isn't a range, and gives `wrong_type` or `unknown_unit`.
 - `write` goes through a list from the left. At each item, it takes the longest stretch that one range
   gives bit for bit, however many points that makes. If the range has fewer bytes than the stretch with
   its commas, it writes the range. Otherwise it writes that one item, and tries again at the next.
 - A written range's parts are spelled as single items are, and an integer step of 1 is left out.
-- A command whose ranges would take a written line past 100,000 points starts the next line. If they'd
-  pass that by themselves, none of the command's lists is written with a range.
+- A command whose ranges would take a written line past 100,000 points starts the next line.
 
 ### The limits of rule 7
 - An invalid line costs its sender the connection in two cases, since a guess at where a binary value

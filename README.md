@@ -16,6 +16,15 @@ The second line is refused whole, so axis 1 stays at 0:
     AXIS1:VEL 1;POS 0;:AXIS2:VEL 3;POS 1.5
     AXIS3:VEL 1;POS 0
 
+A scan fits on one line, as a range. This one goes from 0 to 5 mm in steps of 10 µm:
+
+    printf 'SCAN:POIN (0mm:5mm:10um);POIN?\n' | dist/stage
+
+The daemon gets a plain list, and writes it back as a range:
+
+    loaded 501 points
+    SCAN:POIN (0:5:0.01)
+
 [hosts/c/stage.c](hosts/c/stage.c) is a small daemon to start from. `sh test/hosts.sh` runs its tests
 and the library's tests in C.
 
@@ -73,9 +82,14 @@ Free each `ok` with its `posline_drop_` function. Failures own nothing, and no t
 byte. The process aborts if memory runs out, if a name, a unit or a choice that C passes isn't UTF-8,
 or if a `kind` or a problem isn't one of the header's, unless the call is inside `posline_TRY`.
 
-**Limit your receive buffer,** since parsing can take 160 times a line's size in memory. If the buffer
-has to be large, for binary values, call `posline_parse` inside `posline_TRY`, with a new `posline_Heap`
-that has a `limit`, and free the commands with the same heap. hosts/c/library_test.c shows how.
+**Limit your receive buffer,** since parsing can take 160 times a line's size in memory, **plus 3 MB for
+its ranges,** however short it is. Up to 1.6 MB of that stays with the commands until you free them. If
+the buffer has to be large, for binary values, call `posline_parse` inside `posline_TRY`, with a new
+`posline_Heap` that has a `limit`, and free the commands with the same heap. hosts/c/library_test.c
+shows how.
+
+**Older receivers refuse ranges,** and `posline_write` uses one wherever it's shorter, so even the list
+1, 2, 3 is written as `(1:3)`. Update the programs that read your lines before those that write them.
 
 Two more limits:
 - **The bytes after a damaged size are read as lines.** In `SCAN:TABL # 214`, the space leaves no size.
@@ -99,7 +113,24 @@ Two more limits:
 | `choice` | One of the declared keywords, such as `STEP` for `STEPwise` |
 | `text` | `"Fe edge"` or `'it''s'` |
 | `binary` | `#15hello`: a `#`, how many digits the size has, the size, and that many bytes |
-| `integers`, `numbers` | `(1,2,3)`, `(0.5mm,20um)` or `()` |
+| `integers`, `numbers` | `(1,2,3)`, `(0.5mm,20um)` or `()`, and with ranges, `(1:3,7,10:20:5)` |
+
+### Ranges
+An item of a list may be a range, `first:last:step`. It stands for its points in order, with both ends,
+so `(0.3:-0.1:0.1,7)` is 0.3, 0.2, 0.1, 0, -0.1 and 7. Each point is worked out in exact decimals, and
+so is the same double as if you'd typed it.
+
+- The step is above zero, whichever way the range runs, and the ends are a whole number of steps apart.
+- For integers, `first:last` has a step of 1. Numbers need a step, and a unit on all three parts or on
+  none, as in `(7keV:7.1keV:50eV)`.
+- For numbers, the three parts have to be whole multiples of one power of ten, from 1e-100 to 1e100, and
+  each smaller in size than 1e15 times that power.
+- A range that breaks those rules gives `bad_range`, and an end outside the declared limits gives
+  `out_of_range`.
+- Every point counts toward its list's declared size, and **the ranges of one line may make 100,000
+  points in all.** The list that passes either limit gives `too_large`.
+- `write` keeps each line within those 100,000 points. A command that would pass them by itself is
+  written with no ranges, and so needs a far larger line limit.
 
 [NOTES.md](NOTES.md) has the finer points.
 
@@ -110,7 +141,12 @@ that follows it is *well formed*. These hold for every tree, line and batch:
 - **A line is returned whole or not at all,** with one command for each that its bytes spell. Each is
   a declared command, with the values that were typed, of the declared types and within their limits.
 - **Each command is the one that its implied path names,** with the axis numbers from that path.
-- **Every well-formed line of valid commands is accepted.**
+- **Every well-formed line of valid commands is accepted,** if its ranges keep to 100,000 points.
+- **A range of integers gives just its points,** in order from one end to the other, and none beyond
+  them. So does a range of numbers, counted in multiples of its power of ten. Finding those multiples,
+  and turning each into a double, is only tested.
+- **A short line can't return an enormous list.** Its lists have at most 100,000 more items in all than
+  it has bytes, whatever sizes were declared. The memory that's used on the way is only tested.
 - **An accepted tree has no clashes.** It holds every declaration. Every spelling of a declared name
   finds that declaration and no other, and no word means two of a parameter's choices.
 - **`line_size` ends a well-formed line where `parse` does,** however it arrives, and so never inside
@@ -128,21 +164,26 @@ that follows it is *well formed*. These hold for every tree, line and batch:
   aborts under "Call it".
 
 **Where the proofs stop.** They say nothing of how a decimal number becomes a double, and take
-`read_number` as the rule for which numbers and units are valid, and what they stand for. They can't
-know what a sender meant, so a missing quote that leaves a line valid, or a wrong size that leaves it
-well formed, is taken as typed. They don't cover C, so closing the connection after `line_end_unknown`
-is up to your daemon.
+`read_number` as the rule for which numbers and units are valid, and what they stand for. In the same
+way, they take `NumberRange.read` as the rule for the parts of a range of numbers. They can't know what
+a sender meant, so a missing quote that leaves a line valid, or a wrong size that leaves it well formed,
+is taken as typed. They don't cover C, so closing the connection after `line_end_unknown` is up to your
+daemon.
 
 **Checked on every call:** `write` reads back the text of each double, and compares the bits. The proof
 that lines read back rests on that check. A mismatch would be a bug in the library, and would refuse
-the batch with `unwritable_number`.
+the batch with `unwritable_number`. It reads back each range of numbers too, and would write the item
+singly after a mismatch.
 
 **Only tested:**
 - What a number and its unit stand for, and that every finite double can be written. Both are compared
   with C's `strtod`.
+- Which parts a range of numbers may have, and that it gives the same doubles as typing its points, none
+  of them beyond its ends. Those are compared with `strtod` too.
 - That valid trees are accepted, and that malformed names, empty ranges and bad units are refused.
 - That a declared name is split at its `:` and `#`. It's proved that the parts spell the name.
-- That `write` uses the fewest lines and short values.
+- That `write` uses the fewest lines and short values, and finds the longest range at each item. A plain
+  model tries every stretch.
 - That the two cases of `line_end_unknown` above catch a forgotten closing quote in a refused line.
 - That it's given for no other reason, and just which mistake, offset or command a refusal reports.
 - That the grammar is the syntax described above. A plain model generates trees with every kind of

@@ -22,7 +22,8 @@ import ./src/writer { Line, cannot_be_written, fill_line }
 
 // Returns all of a line's commands, or fails if any of them is invalid. The line starts at the
 // root, and may end in LF or CR LF. After the problem `line_end_unknown`, read nothing more from
-// the stream, since what follows may be the rest of a binary value.
+// the stream, since what follows may be the rest of a binary value. A range in a list is returned
+// as its points, and a line's ranges may make 100,000 in all.
 export fn parse(tree: Tree, line: [u8]) -> List<Command> fails LineError {
   // It returns what the line's bytes mean, and accepts every line that means something.
   claim if succeeds { means(tree, line, result) }
@@ -116,7 +117,8 @@ export fn parse(tree: Tree, line: [u8]) -> List<Command> fails LineError {
 }
 
 // Packs the commands, in order, into as few lines as it can, each of at most `limit` bytes with its
-// newline. If any command is invalid or doesn't fit, no line is returned.
+// newline. If any command is invalid or doesn't fit, no line is returned. Lists are written with
+// ranges where that's shorter, which receivers with an older posline refuse.
 export fn write(tree: Tree, commands: [Command], limit: Int) -> List<Line> fails BatchError {
   claim if succeeds {
     every line in result { line.bytes.size <= limit }
