@@ -1,7 +1,10 @@
 # Notes
 
 ## Open questions about the spec
-None.
+- **Should a line's repeats be able to make more than 100,000 items?** The ticket for repeats limits them
+  only by the list's declared size. Then `(4000000000*0)` could ask for 32 GB, which breaks rule 11. So
+  repeats share the 100,000 points that a line's ranges may make, and `SCAN:FRAM (100001*0)` gives
+  `too_large` even if 1,000,000 were declared. Typing the items out still works.
 
 ## Rules that must always hold
 1. If any command in my line is invalid, none of the line is run.
@@ -19,6 +22,7 @@ None.
 10. A range gives exactly the numbers that I'd get by typing out its points, and never one beyond its
     ends.
 11. A short line can't make the daemon build an enormous list, whatever sizes were declared.
+12. A repeat gives the same values, bit for bit and in order, as typing its item that many times.
 
 ## Other rules
 Where the spec is silent, the library follows SCPI, apart from the first two rules here.
@@ -58,7 +62,8 @@ Where the spec is silent, the library follows SCPI, apart from the first two rul
   gives `out_of_range`. The declared limits don't apply to the step.
 - A part counts as typed, and not as it would be rounded. So `1e-999` isn't 0, and gives `bad_range`.
 - Equal ends give one point, but still need a valid step, so `5:5:0` gives `bad_range`.
-- Only the points of ranges count toward a line's 100,000. `5:5` counts as one, and `5` as none.
+- Only what ranges and repeats make counts toward a line's 100,000 points. `5:5` and `1*5` each count as
+  one, `2*1:3` as six, and `5` as none.
 - A part that isn't valid gives the problem that it would give alone, but an empty part or a fourth
   gives `bad_range`. The offset is the list's. Of several faults in one list, any may be reported.
 - Outside a list, `1:3:1` isn't a range, and gives `wrong_type` or `unknown_unit`.
@@ -67,6 +72,15 @@ Where the spec is silent, the library follows SCPI, apart from the first two rul
   its commas, it writes the range. Otherwise it writes that one item, and tries again at the next.
 - A written range's parts are spelled as single items are, and an integer step of 1 is left out.
 - A command whose ranges would take a written line past 100,000 points starts the next line.
+
+### Repeats in a list
+- A count may start with zeros, and have any number of digits. One that doesn't fit in an `int64_t` is
+  still a count, so it gives `too_large`.
+- An item that isn't valid gives the problem that it would give alone. So `(2*"a")` and `(2*(1,2))` are
+  malformed lines, as `("a")` is, and give `bad_syntax` at the byte that's at fault.
+- Any other fault in a repeat gives `bad_repeat`, at the list's offset. Of several faults in one list,
+  any may be reported.
+- Outside a list, `2*3` isn't a repeat, and gives `wrong_type` or `unknown_unit`.
 
 ### The limits of rule 7
 - An invalid line costs its sender the connection in two cases, since a guess at where a binary value
@@ -81,7 +95,7 @@ Where the spec is silent, the library follows SCPI, apart from the first two rul
   swallows the next 500 bytes. The library has no clock, and leaves it to the daemon to limit that
   wait. A newline ends an unclosed quote.
 - The library leaves it to the daemon to limit the work that one line causes. A line can take 160 times
-  its size in memory, and more for the points of its ranges, so a daemon needs one of README.md's
+  its size in memory, and more for what its ranges and repeats make, so a daemon needs one of README.md's
   limits, and `line_size` starts again on every call.
 
 ### The sample daemon
