@@ -1,4 +1,4 @@
-// Lists of integers and of numbers, whose items may be ranges.
+// Lists of integers and of numbers, whose items may be ranges and repeats.
 part proofs/lists
 
 import ./grammar
@@ -9,7 +9,8 @@ import ./ranges {
   Stretch, integer_points, integer_stretch, number_points, number_stretch, read_integer_range,
   read_number_range,
 }
-import ./syntax { is_range }
+import ./repeats { Repeat }
+import ./syntax { is_range, is_repeat, is_single }
 
 // What one item of a list stands for. One that isn't valid stands for nothing.
 pub spec fn integers_in(item: [u8]) -> [Int] {
@@ -33,7 +34,7 @@ pub spec fn numbers_in(item: [u8], units: [Unit]) -> [F64] {
 // How many of a list's items aren't ranges.
 pub spec fn single_count(typed: [[u8]]) -> Int { typed.count(item => not grammar.is_range(item)) }
 
-// `room` is how many more points the line's ranges may make.
+// `room` is how many more points the line's ranges and repeats may make.
 pub fn read_integers(typed: [[u8]], list: IntegerList, edit room: Size) -> List<Int> fails Problem {
   spec meant = typed.flat_map(text => integers_in(text))
   spec is_valid = every text in typed { integers_in(text).size > 0 }
@@ -58,16 +59,25 @@ pub fn read_integers(typed: [[u8]], list: IntegerList, edit room: Size) -> List<
     invariant room == old room - (items.size - single_count(typed[..index])) and room <= old room
 
     proof leaves_room(typed, index, each => integers_in(each))
-    if is_range(text) {
-      points = read_integer_range(text, min(room, Int(list.max_count) - items.size))
+    if is_single(text) {
+      items.push(read_integer(text))
+    } else {
+      points = expand_integers(text, min(room, Int(list.max_count) - items.size))
       room -= points.size
       items.append(points)
-    } else {
-      items.push(read_integer(text))
     }
   }
 
   items
+}
+
+// Returns what a range or a repeat makes, if that's at most `room` integers.
+fn expand_integers(text: [u8], room: Int) -> List<Int> fails Problem {
+  if not is_repeat(text) { return read_integer_range(text, room) }
+
+  repeat = Repeat.read(text)
+  if not is_range(repeat.item) { return repeat.expand([read_integer(repeat.item)], room) }
+  repeat.expand(read_integer_range(repeat.item, room / repeat.count), room)
 }
 
 pub fn read_numbers(typed: [[u8]], list: NumberList, edit room: Size) -> List<F64> fails Problem {

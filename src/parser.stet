@@ -12,7 +12,7 @@ import ./tree { Tree }
 import ./values { denotes, points_made, read_value }
 
 // `path` is the statement's whole path from the root, and `room` is how many more points the
-// line's ranges may make.
+// line's ranges and repeats may make.
 pub fn read_command(tree: Tree, path: [Word], statement: Statement, edit room: Size) -> Command
     fails Mistake {
   claim if succeeds { is_meant(tree, path, statement.phrase(), result) }

@@ -16,6 +16,7 @@ pub table Problem    | wording: Str {
   // This would be a bug in the library, and no number is known to cause it.
   unwritable_number  | "a number wouldn't read back exactly"
   bad_range          | "a range is malformed, or doesn't end on a step"
+  bad_repeat         | "a repeat is malformed"
 }
 
 // Returns a phrase to show to whoever sent the command.

@@ -216,6 +216,16 @@ pub fn range_parts(item: [u8]) -> List<[u8]> {
   item.split(':').list().map(part => part.trim_chars(blanks))
 }
 
+// Whether an item of a list is a repeat. No integer, number or unit has a star.
+pub fn is_repeat(item: [u8]) -> Bool { item.has('*') }
+
+pub fn repeat_parts(item: [u8]) -> List<[u8]> {
+  item.split('*').list().map(part => part.trim_chars(blanks))
+}
+
+// Whether an item of a list is neither a range nor a repeat.
+pub fn is_single(item: [u8]) -> Bool { not is_range(item) and not is_repeat(item) }
+
 spec fn Reader.remaining(self) -> Int { @line.size - @at }
 
 spec fn Reader.rest(self) -> [u8] { @line[@at..] }

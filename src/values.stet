@@ -46,7 +46,7 @@ pub spec fn points_made(token: Token, value: Value) -> Int {
   max(item_count(value) - single_count(typed), 0)
 }
 
-// `room` is how many more points the line's ranges may make.
+// `room` is how many more points the line's ranges and repeats may make.
 pub fn read_value(token: Token, parameter: Parameter, edit room: Size) -> Value fails Problem {
   proved require is_unambiguous(parameter)
   claim if succeeds {

@@ -1,0 +1,22 @@
+// A repeat, such as `37*0.5`, which stands in a list for its item that many times.
+import ./problems { Problem }
+import ./syntax { repeat_parts }
+
+// `item` is a single value or a range, as it was typed.
+pub data Repeat { count: Size, item: [u8] } where count >= 1
+
+pub fn Repeat.read(text: [u8]) -> Repeat fails Problem {
+  [digits, item] = repeat_parts(text) else fail :bad_repeat
+
+  // A count that's too large to hold is still a count, and no list has room for it.
+  count = digits.parse_size_clamped() else fail :bad_repeat
+  if count == 0 or item.is_empty() { fail :bad_repeat }
+  Repeat { count, item }
+}
+
+// Returns the whole repeat from its item's `values`. Fails, before it builds anything, if that
+// would be more than `room`.
+pub fn Repeat.expand<T: Copy>(self, values: [T], room: Int) -> List<T> fails Problem {
+  if values.size > room / @count { fail :too_large }
+  values.repeat(@count)
+}
