@@ -22,8 +22,8 @@ import ./src/writer { Line, cannot_be_written, fill_line }
 
 // Returns all of a line's commands, or fails if any of them is invalid. The line starts at the
 // root, and may end in LF or CR LF. After the problem `line_end_unknown`, read nothing more from
-// the stream, since what follows may be the rest of a binary value. A range in a list is returned
-// as its points, and a line's ranges may make 100,000 in all.
+// the stream, since what follows may be the rest of a binary value. A range or a repeat in a list
+// is returned as the items that it stands for, and those of one line may make 100,000 in all.
 export fn parse(tree: Tree, line: [u8]) -> List<Command> fails LineError {
   // It returns what the line's bytes mean, and accepts every line that means something.
   claim if succeeds { means(tree, line, result) }

@@ -104,16 +104,28 @@ pub fn read_numbers(typed: [[u8]], list: NumberList, edit room: Size) -> List<F6
     invariant room == old room - (items.size - single_count(typed[..index])) and room <= old room
 
     proof leaves_room(typed, index, each => numbers_in(each, list.item.units))
-    if is_range(text) {
-      points = read_number_range(text, list.item.units, min(room, Int(list.max_count) - items.size))
+    if is_single(text) {
+      items.push(read_number(text, list.item.units))
+    } else {
+      points = expand_numbers(text, list.item.units, min(room, Int(list.max_count) - items.size))
       room -= points.size
       items.append(points)
-    } else {
-      items.push(read_number(text, list.item.units))
     }
   }
 
   items
+}
+
+// Returns what a range or a repeat makes, if that's at most `room` numbers.
+fn expand_numbers(text: [u8], units: [Unit], room: Int) -> List<F64> fails Problem {
+  if not is_repeat(text) { return read_number_range(text, units, room) }
+
+  repeat = Repeat.read(text)
+  if not is_range(repeat.item) {
+    return repeat.expand([read_number(repeat.item, units)], room)
+  }
+
+  repeat.expand(read_number_range(repeat.item, units, room / repeat.count), room)
 }
 
 pub spec fn item_count(value: Value) -> Int {

@@ -52,7 +52,7 @@ pub fn stage_tree() -> Tree {
   }
 }
 
-// The commands that ranges are tried on.
+// The commands that ranges and repeats are tried on.
 pub fn scan_tree() -> Tree {
   millimeters = Quantity {
     min: -50.0,
@@ -64,6 +64,12 @@ pub fn scan_tree() -> Tree {
     min: 5000.0,
     max: 30000.0,
     units: [Unit { name: "eV", power: 0 }, Unit { name: "keV", power: 3 }],
+  }
+
+  seconds = Quantity {
+    min: 0.001,
+    max: 60.0,
+    units: [Unit { name: "s", power: 0 }, Unit { name: "ms", power: -3 }],
   }
 
   any_number = Quantity { ..millimeters, min: -F64.infinity(), max: F64.infinity() }
@@ -79,6 +85,10 @@ pub fn scan_tree() -> Tree {
     Declaration {
       name: "SCAN:ENERgy",
       parameters: [:numbers(NumberList { item: energy, max_count: 1000 })],
+    },
+    Declaration {
+      name: "SCAN:DWELl",
+      parameters: [:numbers(NumberList { item: seconds, max_count: 1000 })],
     },
     Declaration { name: "SCAN:FRAMes", parameters: [frames] },
     Declaration { name: "SCAN:SAMPles", parameters: [samples] },
