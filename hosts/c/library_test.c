@@ -277,6 +277,22 @@ static void test_a_short_line_takes_little_memory(void) {
   EXPECT(!is_accepted_within(tiny, BYTES("SLOT1:EVER 0,0,0,FLY,'',#10,(1:100000),()")));
 }
 
+static void test_repeats_take_no_more_memory_than_ranges(void) {
+  size_t most = 3000000, tiny = 10000;
+  EXPECT(is_accepted_within(most, BYTES("SCAN:POIN (100000*0,0)")));
+  EXPECT(is_accepted_within(most, BYTES("SCAN:POIN (1*1:100000:1,0)")));
+  EXPECT(is_accepted_within(most, BYTES("SCAN:POIN (2*1:50000:1,0)")));
+  EXPECT(is_accepted_within(most, BYTES("SCAN:POIN (99998*0,0,2*0)")));
+  EXPECT(is_accepted_within(most, BYTES("SCAN:POIN (66000*0,0,1*1:34000:1)")));
+  EXPECT(!is_accepted_within(most, BYTES("SCAN:POIN (100000*0);POIN (100000*0);POIN (100000*0)")));
+
+  // A repeat that passes either limit is refused before even its range is built.
+  EXPECT(!is_accepted_within(tiny, BYTES("SCAN:POIN (4000000000*0)")));
+  EXPECT(!is_accepted_within(tiny, BYTES("SCAN:POIN (2*1:60000:1)")));
+  EXPECT(!is_accepted_within(tiny, BYTES("SLOT1:EVER 0,0,0,FLY,'',#10,(100000*0),()")));
+  EXPECT(!is_accepted_within(tiny, BYTES("SLOT1:EVER 0,0,0,FLY,'',#10,(2*1:50000),()")));
+}
+
 int main(void) {
   posline_TreeOrTreeError made = posline_Tree_new((posline_DeclarationSlice){declarations, COUNT(declarations)});
   EXPECT(made.kind == posline_TreeOrTreeError_ok);
@@ -292,5 +308,6 @@ int main(void) {
   test_large_inputs();
   test_a_heap_limit_stops_only_the_line_that_passes_it();
   test_a_short_line_takes_little_memory();
+  test_repeats_take_no_more_memory_than_ranges();
   posline_drop_Tree(&tree);
 }

@@ -38,6 +38,11 @@ printf 'SCAN:POIN?\nSCAN:POIN (0,1,2,3,4);POIN?\nSCAN:POIN (5);POIN (0:1:0.3)\nS
 printf 'SCAN:POIN (0mm:5mm:10um);POIN?;POIN ();POIN?\n' |
   check "a shorter list replaces a scan" 'loaded 501 points\nSCAN:POIN (0:5:0.01)\nloaded 0 points\nSCAN:POIN ()\nexit 0'
 
+refusals='error at column 20: a repeat is malformed\nerror at column 11: this value has no such unit'
+printf 'SCAN:POIN (2*0:4:1,3*7);POIN?\nSCAN:POIN (5);POIN (0*1)\nAXIS1:POS 2*3\n' |
+  check "repeats are read in a list, and never written" \
+    "loaded 13 points\nSCAN:POIN (0:4:1,0:4:1,7,7,7)\n$refusals\nexit 0"
+
 longest="SCAN:POIN ($(yes -- -22250738585072014e-324 | head -n 1000 | paste -s -d , -))"
 printf '%s\nSCAN:POIN?\n' "$longest" |
   check "the longest list of points is written back on one line" "loaded 1000 points\n$longest\nexit 0"
