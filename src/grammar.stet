@@ -187,7 +187,29 @@ pub spec fn items(text: [u8]) -> ([[u8]], [u8])? {
   preceded_by([first], items(after_blanks(try after(',', after_blanks(next)))))
 }
 
-// An item of a list is a range if it has a colon. Each of its parts may have blanks around it.
+// An item of a list is a repeat if it has a star, and otherwise a range if it has a colon.
+pub spec fn is_single(item: [u8]) -> Bool { not is_repeat(item) and not is_range(item) }
+
+pub spec fn is_repeat(item: [u8]) -> Bool { item.has('*') }
+
+// Returns the count and the item of `count*item`, if that's all of `text`. The count is digits
+// alone, and at least 1.
+pub spec fn repeat(text: [u8]) -> (Int, [u8])? {
+  opaque
+
+  claim if result is some((count, item)) { count >= 1 and not is_repeat(item) }
+
+  [typed, item] = repeat_parts(text) else return none
+  if item.is_empty() or any byte in typed { not digits.has(byte) } { return none }
+  count = value_of_digits(typed, 10)
+  if count >= 1 { (count, item) } else { none }
+}
+
+// Each part of a repeat or of a range may have blanks around it.
+pub spec fn repeat_parts(item: [u8]) -> [[u8]] {
+  item.parts('*').map(part => part.trim_chars(blanks))
+}
+
 pub spec fn is_range(item: [u8]) -> Bool { item.has(':') }
 
 pub spec fn range_parts(item: [u8]) -> [[u8]] {

@@ -16,8 +16,15 @@ import ./syntax { is_range, is_repeat, is_single }
 pub spec fn integers_in(item: [u8]) -> [Int] {
   opaque
 
-  claim grammar.is_range(item) or result.size <= 1
+  claim not grammar.is_single(item) or result.size <= 1
 
+  if not grammar.is_repeat(item) { return integers_once(item) }
+  (count, repeated) = grammar.repeat(item) else return []
+  integers_once(repeated).repeat(count)
+}
+
+// The same for a single value or a range.
+spec fn integers_once(item: [u8]) -> [Int] {
   if grammar.is_range(item) { return integer_points(item) }
   if integer_in(item) is some(n) { [n] } else { [] }
 }
@@ -25,14 +32,20 @@ pub spec fn integers_in(item: [u8]) -> [Int] {
 pub spec fn numbers_in(item: [u8], units: [Unit]) -> [F64] {
   opaque
 
-  claim grammar.is_range(item) or result.size <= 1
+  claim not grammar.is_single(item) or result.size <= 1
 
+  if not grammar.is_repeat(item) { return numbers_once(item, units) }
+  (count, repeated) = grammar.repeat(item) else return []
+  numbers_once(repeated, units).repeat(count)
+}
+
+spec fn numbers_once(item: [u8], units: [Unit]) -> [F64] {
   if grammar.is_range(item) { return number_points(item, units) }
   if can_be_read(item, units) and read_number(item, units) returns x { [x] } else { [] }
 }
 
-// How many of a list's items aren't ranges.
-pub spec fn single_count(typed: [[u8]]) -> Int { typed.count(item => not grammar.is_range(item)) }
+// How many of a list's items are neither ranges nor repeats.
+pub spec fn single_count(typed: [[u8]]) -> Int { typed.count(item => grammar.is_single(item)) }
 
 // `room` is how many more points the line's ranges and repeats may make.
 pub fn read_integers(typed: [[u8]], list: IntegerList, edit room: Size) -> List<Int> fails Problem {
@@ -73,6 +86,11 @@ pub fn read_integers(typed: [[u8]], list: IntegerList, edit room: Size) -> List<
 
 // Returns what a range or a repeat makes, if that's at most `room` integers.
 fn expand_integers(text: [u8], room: Int) -> List<Int> fails Problem {
+  proved require not grammar.is_single(text) and room < Size.largest()
+  claim succeeds == (0 < integers_in(text).size <= room)
+  claim if succeeds { result == integers_in(text) }
+  claim if fails problem { problem is not :bad_syntax | :line_end_unknown }
+
   if not is_repeat(text) { return read_integer_range(text, room) }
 
   repeat = Repeat.read(text)
@@ -118,6 +136,11 @@ pub fn read_numbers(typed: [[u8]], list: NumberList, edit room: Size) -> List<F6
 
 // Returns what a range or a repeat makes, if that's at most `room` numbers.
 fn expand_numbers(text: [u8], units: [Unit], room: Int) -> List<F64> fails Problem {
+  proved require not grammar.is_single(text) and room < Size.largest()
+  claim succeeds == (0 < numbers_in(text, units).size <= room)
+  claim if succeeds { identical(result, numbers_in(text, units)) }
+  claim if fails problem { problem is not :bad_syntax | :line_end_unknown }
+
   if not is_repeat(text) { return read_number_range(text, units, room) }
 
   repeat = Repeat.read(text)

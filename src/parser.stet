@@ -81,7 +81,7 @@ pub fn read_command(tree: Tree, path: [Word], statement: Statement, edit room: S
 }
 
 // Whether `line` is well formed, and each of its phrases means the command in the same position.
-// Its ranges may make 100,000 points in all.
+// Its ranges and repeats may make 100,000 points in all.
 pub spec fn means(tree: Tree, line: [u8], commands: [Command]) -> Bool {
   grammar.fits(line)
     and grammar.phrases(line) is some((phrases, _))
@@ -92,7 +92,8 @@ pub spec fn means(tree: Tree, line: [u8], commands: [Command]) -> Bool {
     }
 }
 
-// How many points the ranges of the first `count` phrases make, if they mean these commands.
+// How many points the ranges and repeats of the first `count` phrases make, if they mean these
+// commands.
 pub spec fn line_points(phrases: [Phrase], commands: [Command], count: Int) -> Int {
   claim result >= 0
 

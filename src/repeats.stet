@@ -1,4 +1,5 @@
 // A repeat, such as `37*0.5`, which stands in a list for its item that many times.
+import ./grammar
 import ./problems { Problem }
 import ./syntax { repeat_parts }
 
@@ -6,6 +7,13 @@ import ./syntax { repeat_parts }
 pub data Repeat { count: Size, item: [u8] } where count >= 1
 
 pub fn Repeat.read(text: [u8]) -> Repeat fails Problem {
+  claim succeeds == (grammar.repeat(text) is not none)
+  claim if succeeds and grammar.repeat(text) is some((count, item)) {
+    result.count == min(count, Size.largest()) and result.item == item
+  }
+
+  claim if fails problem { problem == :bad_repeat }
+
   [digits, item] = repeat_parts(text) else fail :bad_repeat
 
   // A count that's too large to hold is still a count, and no list has room for it.
@@ -17,6 +25,21 @@ pub fn Repeat.read(text: [u8]) -> Repeat fails Problem {
 // Returns the whole repeat from its item's `values`. Fails, before it builds anything, if that
 // would be more than `room`.
 pub fn Repeat.expand<T: Copy>(self, values: [T], room: Int) -> List<T> fails Problem {
+  proved require values.size > 0
+  claim succeeds == (values.size * @count <= room)
+  claim if succeeds { identical(result, values.repeat(@count)) }
+  claim if fails problem { problem == :too_large }
+
   if values.size > room / @count { fail :too_large }
-  values.repeat(@count)
+
+  // std's `repeat` does this too, but isn't proved never to panic.
+  var all = List<T>()
+  all.reserve(values.size * @count)
+  for done in 0..@count {
+    invariant identical(all, values.repeat(done))
+
+    all.extend(values)
+  }
+
+  all
 }

@@ -220,6 +220,8 @@ pub fn range_parts(item: [u8]) -> List<[u8]> {
 pub fn is_repeat(item: [u8]) -> Bool { item.has('*') }
 
 pub fn repeat_parts(item: [u8]) -> List<[u8]> {
+  claim result == grammar.repeat_parts(item)
+
   item.split('*').list().map(part => part.trim_chars(blanks))
 }
 

@@ -35,8 +35,8 @@ pub spec fn denotes(token: Token, parameter: Parameter, value: Value) -> Bool {
   }
 }
 
-// How many points the ranges of `token` make, if it stands for `value`. Those are all of the
-// value's items that weren't typed singly.
+// How many points the ranges and repeats of `token` make, if it stands for `value`. Those are all
+// of the value's items that weren't typed singly.
 pub spec fn points_made(token: Token, value: Value) -> Int {
   opaque
 

@@ -1,7 +1,7 @@
 // Why a list that fits is never refused, and why a written list reads back.
 part of lists
 
-// A valid list has at least the items, and the points of ranges, that its start has.
+// A valid list has at least the items, and the points of ranges and repeats, that its start has.
 proof fn leaves_room<T: Exact>(typed: [[u8]], index: Int, meaning: fn([u8]) -> [T]) {
   require 0 <= index < typed.size
   claim if every text in typed { meaning(text).size > 0 } {
@@ -13,7 +13,7 @@ proof fn leaves_room<T: Exact>(typed: [[u8]], index: Int, meaning: fn([u8]) -> [
 
   claim single_count(typed)
     == single_count(typed[..index])
-      + Int(not grammar.is_range(typed[index]))
+      + Int(grammar.is_single(typed[index]))
       + single_count(typed[index + 1..])
 }
 
@@ -77,7 +77,7 @@ proof fn counts_singles(list: Value, with_ranges: Bool, at: Int) {
 proof fn item_is_single(list: Value, at: Int) {
   require 0 <= at < item_count(list)
   claim every byte in item_texts(list)[at] { written_bytes.has(byte) }
-  claim not grammar.is_range(item_texts(list)[at])
+  claim grammar.is_single(item_texts(list)[at])
 }
 
 // ## Reading it back

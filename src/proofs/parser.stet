@@ -20,7 +20,7 @@ pub proof fn line_points_grow(
   claim line_points(phrases, all, done + 1) <= line_points(phrases, all, count)
 }
 
-// Each item is either a point of a range, or was typed in at least one byte.
+// Each item is either a point of a range or a repeat, or was typed in at least one byte.
 pub proof fn has_few_items(tree: Tree, line: [u8], commands: [Command]) {
   require means(tree, line, commands)
   claim commands.sum(command => list_items(command)) <= line.size + 100_000
