@@ -1,5 +1,5 @@
 // Turns a token into a value of its parameter's type, and a value into bytes.
-part proofs/values
+part proofs/repeats, proofs/values
 
 import ./grammar { fits }
 import ./keywords
