@@ -46,8 +46,6 @@ proof fn swaps_for_copies<T: Exact>(
     == every text in typed_out { meaning(text).size > 0 }
 
   copies_mean(item, count, meaning)
-  prove typed == typed[..at] + [typed[at]] + typed[at + 1..]
-  prove typed_out[at] == item
 }
 
 proof fn copies_mean<T: Exact>(item: [u8], count: Int, meaning: fn([u8]) -> [T]) {
