@@ -95,8 +95,8 @@ Where the spec is silent, the library follows SCPI, apart from the first two rul
   swallows the next 500 bytes. The library has no clock, and leaves it to the daemon to limit that
   wait. A newline ends an unclosed quote.
 - The library leaves it to the daemon to limit the work that one line causes. A line can take 160 times
-  its size in memory, and more for what its ranges and repeats make, so a daemon needs one of README.md's
-  limits, and `line_size` starts again on every call.
+  its size in memory, and more for what its ranges and repeats make, so a daemon needs one of
+  README.md's limits, and `line_size` starts again on every call.
 
 ### The sample daemon
 - `SCAN:POINts?` replies with the written line, of at most 64 KB, that would load the last list of

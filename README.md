@@ -83,10 +83,10 @@ byte. The process aborts if memory runs out, if a name, a unit or a choice that 
 or if a `kind` or a problem isn't one of the header's, unless the call is inside `posline_TRY`.
 
 **Limit your receive buffer,** since parsing can take 160 times a line's size in memory, **plus 3 MB for
-its ranges,** however short it is. Up to 1.6 MB of that stays with the commands until you free them. If
-the buffer has to be large, for binary values, call `posline_parse` inside `posline_TRY`, with a new
-`posline_Heap` that has a `limit`, and free the commands with the same heap. hosts/c/library_test.c
-shows how.
+its ranges and repeats,** however short it is. Up to 1.6 MB of that stays with the commands until you
+free them. If the buffer has to be large, for binary values, call `posline_parse` inside `posline_TRY`,
+with a new `posline_Heap` that has a `limit`, and free the commands with the same heap.
+hosts/c/library_test.c shows how.
 
 **Older receivers refuse ranges,** and `posline_write` uses one wherever it's shorter, so even the list
 1, 2, 3 is written as `(1:3)`. Update the programs that read your lines before those that write them.
@@ -113,7 +113,7 @@ Two more limits:
 | `choice` | One of the declared keywords, such as `STEP` for `STEPwise` |
 | `text` | `"Fe edge"` or `'it''s'` |
 | `binary` | `#15hello`: a `#`, how many digits the size has, the size, and that many bytes |
-| `integers`, `numbers` | `(1,2,3)`, `(0.5mm,20um)` or `()`, and with ranges, `(1:3,7,10:20:5)` |
+| `integers`, `numbers` | `(1,2,3)`, `(0.5mm,20um)` or `()`, and with ranges and repeats, `(1:3,4*7,10:20:5)` |
 
 ### Ranges
 An item of a list may be a range, `first:last:step`. It stands for its points in order, with both ends,
@@ -127,10 +127,25 @@ so is the same double as if you'd typed it.
   each smaller in size than 1e15 times that power.
 - A range that breaks those rules gives `bad_range`, and an end outside the declared limits gives
   `out_of_range`.
-- Every point counts toward its list's declared size, and **the ranges of one line may make 100,000
-  points in all.** The list that passes either limit gives `too_large`.
+- Every point counts toward its list's declared size, and **the ranges and repeats of one line may
+  make 100,000 points in all.** The list that passes either limit gives `too_large`.
 - `write` keeps each line within those 100,000 points. A command that would pass them by itself is
   written with no ranges, and so needs a far larger line limit.
+
+### Repeats
+An item of a list may be a repeat, `count*item`, with any blanks around the star. It stands for a single
+value or a whole range, that many times in a row, and the daemon gets a plain list. The first of these
+lines gives 365 dwell times, and the second runs a sweep three times:
+
+    SCAN:DWEL (37*0.5,200*2,128*1.5)
+    SCAN:POIN (3*0:5:0.1)
+
+- The count is digits alone, and is at least 1. The declared limits on values don't apply to it.
+- A count that isn't valid, a missing count or item, or a second star gives `bad_repeat`. An item that
+  isn't valid gives the problem that it would give alone.
+- Everything that a repeat makes counts toward its list's declared size, **and toward the line's 100,000
+  points.** So `(100001*0)` gives `too_large`, whatever size was declared.
+- `write` never uses a repeat, so a receiver that reads ranges needs no update.
 
 [NOTES.md](NOTES.md) has the finer points.
 
@@ -141,10 +156,13 @@ that follows it is *well formed*. These hold for every tree, line and batch:
 - **A line is returned whole or not at all,** with one command for each that its bytes spell. Each is
   a declared command, with the values that were typed, of the declared types and within their limits.
 - **Each command is the one that its implied path names,** with the axis numbers from that path.
-- **Every well-formed line of valid commands is accepted,** if its ranges keep to 100,000 points.
+- **Every well-formed line of valid commands is accepted,** if its ranges and repeats keep to 100,000
+  points.
 - **A range of integers gives just its points,** in order from one end to the other, and none beyond
   them. So does a range of numbers, counted in multiples of its power of ten. Finding those multiples,
   and turning each into a double, is only tested.
+- **A repeat gives the same values as typing its item that many times,** in order and bit for bit,
+  wherever it is in its list.
 - **A short line can't return an enormous list.** Its lists have at most 100,000 more items in all than
   it has bytes, whatever sizes were declared. The memory that's used on the way is only tested.
 - **An accepted tree has no clashes.** It holds every declaration. Every spelling of a declared name
@@ -180,6 +198,8 @@ singly after a mismatch.
   with C's `strtod`.
 - Which parts a range of numbers may have, and that it gives the same doubles as typing its points, none
   of them beyond its ends. Those are compared with `strtod` too.
+- That `write` uses no repeats, and that the grammar's repeat is the one described above. Generated lists
+  with repeats are compared with the same lists typed out.
 - That valid trees are accepted, and that malformed names, empty ranges and bad units are refused.
 - That a declared name is split at its `:` and `#`. It's proved that the parts spell the name.
 - That `write` uses the fewest lines and short values, and finds the longest range at each item. A plain
