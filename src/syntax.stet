@@ -24,6 +24,7 @@ pub spec fn Statement.phrase(self) -> Phrase {
 const blanks = ascii_set(" \t\r")
 const word_bytes = ascii_set_where(c => c is 'A'..='Z' | 'a'..='z' | '0'..='9' | '_')
 const digits = ascii_set("0123456789")
+const colon_or_star = ascii_set(":*")
 const ends_bare = ascii_set(",;()\"'#\n")
 
 type Reader { line: [u8], at: Size } where at <= line.size
@@ -226,7 +227,11 @@ pub fn repeat_parts(item: [u8]) -> List<[u8]> {
 }
 
 // Whether an item of a list is neither a range nor a repeat.
-pub fn is_single(item: [u8]) -> Bool { not is_range(item) and not is_repeat(item) }
+pub fn is_single(item: [u8]) -> Bool {
+  claim result == grammar.is_single(item)
+
+  item.find_in(colon_or_star) is none
+}
 
 spec fn Reader.remaining(self) -> Int { @line.size - @at }
 
