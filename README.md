@@ -150,43 +150,50 @@ lines gives 365 dwell times, and the second runs a sweep three times:
 [NOTES.md](NOTES.md) has the finer points.
 
 ## What's proved
-The syntax is stated in [src/grammar.stet](src/grammar.stet), apart from the code that reads it. A line
-that follows it is *well formed*. These hold for every tree, line and batch:
+A line is *well formed* if it follows the syntax in [src/grammar.stet](src/grammar.stet), which is written
+separately from the code that reads lines. These hold for every tree, line and batch:
 
-- **A line is returned whole or not at all,** with one command for each that its bytes spell. Each is
-  a declared command, with the values that were typed, of the declared types and within their limits.
+- **A line is returned whole or not at all,** with one command for each that was typed. Each is a
+  declared command, whose values have the declared types and are within their limits. They're the values
+  that were typed, though for a `number` that's only tested (see below).
 - **Each command is the one that its implied path names,** with the axis numbers from that path.
 - **Every well-formed line of valid commands is accepted,** if its ranges and repeats keep to 100,000
   points.
 - **A range of integers gives just its points,** in order from one end to the other, and none beyond
-  them. So does a range of numbers, counted in multiples of its power of ten. Finding those multiples,
-  and turning each into a double, is only tested.
+  them. A range of numbers is worked out as a range of integers, as `0:0.5:0.1` is in tenths, and only
+  that part of it is proved.
 - **A repeat gives the same values as typing its item that many times,** in order and bit for bit,
   wherever it is in its list.
 - **A short line can't return an enormous list.** Its lists have at most 100,000 more items in all than
-  it has bytes, whatever sizes were declared. The memory that's used on the way is only tested.
+  it has bytes, whatever sizes were declared.
 - **An accepted tree has no clashes.** It holds every declaration. Every spelling of a declared name
   finds that declaration and no other, and no word means two of a parameter's choices.
 - **`line_size` ends a well-formed line where `parse` does,** however it arrives, and so never inside
-  one of its binary values. A malformed line with a `#` before a digit always gives `line_end_unknown`.
-- **So does a refused line whose text may hide a binary value,** as in `SCAN:NAMF "a;TABL #215"`: the
-  text starts with a size, or has one after a `;` or a `,`, and ends before that value would.
-- **Every refusal of a line names a mistake.** `found` is never `line_end_unknown`, and `problem` is
-  either that or the same as `found`. For a malformed line, `found` is `bad_syntax` or
-  `bad_keyword_number`, and for a well-formed one it's never `bad_syntax`.
+  one of its binary values.
+- **Two kinds of refused line always give `line_end_unknown`.** One is a malformed line with a `#` before
+  a digit. The other has a text that may hide a binary value, as in `SCAN:NAMF "a;TABL #215"`. That means
+  a text with a size as its very first bytes, or anywhere after a `;` or a `,`, which ends before that
+  value would.
+- **A refusal tells a malformed line from a well-formed one.** `found` is `bad_syntax` or
+  `bad_keyword_number` for the first, and never `bad_syntax` for the second. It's never
+  `line_end_unknown`, and `problem` is either that or the same as `found`. That it names the right
+  mistake is only tested.
 - **Written lines read back as the batch,** in order and bit for bit, when each is parsed alone. No
   line is over the limit.
-- **`write` only refuses a command** that's invalid, is too long for a line of its own as `write`
-  spells it, or has a number that fails the check below.
+- **`write` only refuses a command** that's invalid, is too long for a line of its own, or has a number
+  that fails the check below. The length is that of `write`'s own spelling, which can be far longer than
+  what was typed, as it is for `(1000*0.5)`.
 - **No input makes `Tree_new`, `line_size`, `parse` or `write` panic or loop forever,** apart from the
   aborts under "Call it".
 
-**Where the proofs stop.** They say nothing of how a decimal number becomes a double, and take
-`read_number` as the rule for which numbers and units are valid, and what they stand for. In the same
-way, they take `NumberRange.read` as the rule for the parts of a range of numbers. They can't know what
-a sender meant, so a missing quote that leaves a line valid, or a wrong size that leaves it well formed,
-is taken as typed. They don't cover C, so closing the connection after `line_end_unknown` is up to your
-daemon.
+**Where the proofs stop.**
+- **Numbers and units.** It isn't proved that `1500um` gives 1.5, or which spellings of a `number`, a unit
+  or a range of numbers are accepted. The proofs take the library's own reading of those as right.
+- **Memory and time.** No limit on either is proved, and the figures under "Call it" are only measured.
+  A line of very short commands can take more memory than they allow for (see [REVIEWS.md](REVIEWS.md)).
+- **What a sender meant.** A missing quote that leaves a line valid, or a wrong size that leaves it well
+  formed, is taken as typed. So a slip can still get a binary value's bytes run as commands.
+- **Your C code.** Closing the connection after `line_end_unknown` is up to your daemon.
 
 **Checked on every call:** `write` reads back the text of each double, and compares the bits. The proof
 that lines read back rests on that check. A mismatch would be a bug in the library, and would refuse
@@ -205,7 +212,8 @@ singly after a mismatch.
 - That `write` uses the fewest lines and short values, and finds the longest range at each item. A plain
   model tries every stretch.
 - That the two cases of `line_end_unknown` above catch a forgotten closing quote in a refused line.
-- That it's given for no other reason, and just which mistake, offset or command a refusal reports.
+- That `line_end_unknown` is given for no other reason, and which mistake, offset or command a refusal
+  reports.
 - That the grammar is the syntax described above. A plain model generates trees with every kind of
   name and parameter, and lines for them, which are parsed, written and read back.
 - The C callers, including stage.c's time limit, and threads and large inputs.
