@@ -53,3 +53,67 @@ All of it went through the C library, from callers that aren't committed.
 - Clashing and malformed names, an empty tree, and README.md's example. Under valgrind, using a tree after
   freeing its declarations, and commands after freeing their line and their tree.
 - The sample daemon, with its own replies as input, a stalled line, a line cut short, and a full buffer.
+
+## 2027-01-08, at a747d42
+A second review, of what the first left out. One bug, in the sample daemon, and none in the library. The
+code hasn't changed, so the bug and the gaps above still stand.
+
+### Bug: over TCP, the sample daemon can close without the sender getting its refusal
+- **Input:** run hosts/c/stage.c with an accepted TCP connection on loopback as its standard input and
+  output, and default socket options. Send `AXIS1:POS?\n`, and read the reply. Then send these in one
+  write, and read until the connection ends:
+  1. 20 tables, each `SCAN:TABL #44000`, 4,000 bytes of `x`, and a newline
+  2. `AXIS#1:POS 1\n`
+  3. 20 more tables
+- **Right answer:** `loaded 4000 bytes` 20 times, and then `error at column 5: this isn't the form of a
+  command (the line is invalid, and may end inside a binary value)`. Rule 9 in NOTES.md says that a refused
+  line always tells me what was wrong, even when it costs me the connection. The daemon gives just that over
+  a pipe or a Unix socket.
+- **What happened:** in 50 runs of 50, the sender got 16 of the `loaded` lines, no error, and then
+  `ECONNRESET`. The daemon logged `closing: the next line can't be found`, so it had reached the bad line.
+  The sender isn't told which line was wrong, and four lines were run that it has no reply for.
+- **How far it goes:** the same happens if the bad line is a table with its space left out. It also happens
+  with only short lines, if the sender is slow to read. Send `SCAN:POIN (1000*0.12345)`, 20 lines of
+  `SCAN:POIN?` and the bad line, then `AXIS1:POS?` 0.1 s later, and start reading 0.1 s after that. The
+  refusal was lost in 10 runs of 10. It did arrive when nothing followed the bad line, and when the 41
+  lines were the first on their connection. No wrong command was run, but README.md offers this daemon as
+  the one to start from.
+
+### More gaps for the owner to decide
+Each was seen. The first four are in README.md or NOTES.md, and look deliberate.
+
+8. **A range in MATLAB's or Julia's order can load the wrong scan with no error.** Those put the step in the
+   middle. `SCAN:POIN (0.5:0.5:5)`, meant as ten points, is accepted as the one point 0.5, and so is any
+   such range that starts at its step, like `(1:1:10)`. Others, like `(0:0.5:5)`, are refused. Should equal
+   ends be refused for numbers, or when a step is typed?
+9. **Half a batch can move a motor.** With a limit of 16, `write` puts `AXIS1:VEL 20` and `AXIS1:POS 50` on
+   two lines. A receiver whose top speed is 10 refuses the first, and then moves at its old speed. An
+   older receiver that refuses a line for its ranges would likewise run the lines after it.
+10. **A forgotten quote can get a binary value run, with no error at all.** In
+    `SCAN:NAME "a;TABL #216"\nAXIS1:POS 50\n\n\n`, the value's first byte closes the text. Both lines are
+    accepted, and the second is a move.
+11. **A unit's name in Latin-1 aborts the process,** as `"\xb5m"` for µm does, where other bad names give
+    `bad_units`. That matters if a daemon reads its declarations from a file.
+12. **A very wide branch is slow.** `Tree_new` took 0.02 s for 1,000 keywords in one branch, 3.6 s for
+    16,000 and 70 s for 64,000. A 64 KB line that repeats the last keyword took 0.14, 2.8 and 12 s to parse.
+    The same 64,000 commands in branches of 100 made a tree in 0.2 s. No stage is likely to be that wide.
+13. **The sample daemon needs a blocking socket,** and doesn't say so. Given a non-blocking one that's idle,
+    it exits at once with `closing: Resource temporarily unavailable`.
+
+### What was tried
+All of it used the release build, from callers that aren't committed.
+- 170,000 generated trees, valid and not, and 975,000 lines for them, many with damaged bytes, against a
+  separate model. It judged every tree's problem, and every line's values or its problem, `found` and
+  offset. These lines had no ranges or repeats, which the first review covered.
+- Each accepted line's commands were written, some with one made invalid, and read back. Every argument was
+  overwritten as soon as its call returned.
+- All four rounding modes, flush-to-zero and floating-point traps in the host. No answer changed.
+- README.md's recipe of a new heap for each line, on 1.2 million lines, with no leak. Running out of memory
+  at each allocation of one `Tree_new`, one `parse` and one `write`. Four threads that share a tree and
+  keep running out of memory, under valgrind's memcheck and helgrind.
+- 4,000 short lines with 100,000 points or nearly, in search of the most memory. The worst took 2.0 MB and
+  kept 1.6 MB, as README.md allows.
+- A binary value of 999,999,999 bytes and one of a byte more, a batch of 2 million lines, limits of
+  `INT64_MIN`, 0 and `INT64_MAX`, and null slices.
+- The sample daemon on real TCP and Unix sockets, with senders that don't wait for replies, read late or
+  stall. One that sent `#` a byte at a time kept a core busy, but was closed after 5 seconds.
