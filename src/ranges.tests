@@ -109,6 +109,25 @@ test "a malformed range of numbers is refused" {
   expect refusal("SCAN:POIN ({item})") == (:bad_range, 10)
 }
 
+test "a range in MATLAB's order isn't taken for a scan of one point" {
+  line = each(
+    "SCAN:POIN (0.5:0.5:5)",
+    "SCAN:POIN (1mm:1000um:5mm)",
+    "SCAN:POIN (0:-0:1)",
+    "SCAN:POIN (2*1:1:10)",
+    "SCAN:FRAM (1:1:10)",
+    "SCAN:FRAM (5:5:1)",
+  )
+  expect refusal(line) == (:bad_range, 10)
+}
+
+test "any other range is taken as typed" {
+  expect_same("SCAN:POIN (0.5:5:0.5)", "SCAN:POIN (0.5,1,1.5,2,2.5,3,3.5,4,4.5,5)")
+  expect_same("SCAN:POIN (-2:1:3)", "SCAN:POIN (-2,1)")
+  expect_same("SCAN:POIN (1um:1mm:999um)", "SCAN:POIN (0.001,1)")
+  expect frames("(5:5,2*7:7)") == [5, 7, 7]
+}
+
 test "either all three parts have a unit or none has" {
   (a, b, c) = (each("", "mm"), each("", "mm"), each("", "mm"))
   expect refusal("SCAN:POIN (0{a}:1{b}:1{c})")
