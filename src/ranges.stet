@@ -92,6 +92,9 @@ pub fn read_integer_range(text: [u8], room: Int) -> List<Int> fails Problem {
   claim if succeeds { result == integer_points(text) }
   claim if fails problem { problem is not :bad_syntax | :line_end_unknown }
 
+  // Whoever types a step means to take it, and so never gets a scan of one point.
+  claim if succeeds and grammar.range_parts(text).size == 3 { result.size >= 2 }
+
   parts = range_parts(text)
   if parts.size is not 2..=3 or parts.any(part => part.is_empty()) { fail :bad_range }
 
@@ -104,6 +107,9 @@ pub fn read_number_range(text: [u8], units: [Unit], room: Int) -> List<F64> fail
   claim succeeds == (0 < number_points(text, units).size <= room)
   claim if succeeds { identical(result, number_points(text, units)) }
   claim if fails problem { problem is not :bad_syntax | :line_end_unknown }
+
+  // These always have a step, so the same goes for all of them.
+  claim if succeeds { result.size >= 2 }
 
   range = NumberRange.read(text, units)
   range.multiples.points(room).map(multiple => F64.from_decimal(multiple, range.power))
