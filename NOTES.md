@@ -61,7 +61,7 @@ Where the spec is silent, the library follows SCPI, apart from the first two rul
 - Each part has to be valid by itself, so an integer's step fits in an `int64_t`, and a step of `1e999`
   gives `out_of_range`. The declared limits don't apply to the step.
 - A part counts as typed, and not as it would be rounded. So `1e-999` isn't 0, and gives `bad_range`.
-- Equal ends give one point, but still need a valid step, so `5:5:0` gives `bad_range`.
+- Ends are compared exactly, after their units, so `1mm:1000um:5mm` and `0:-0:1` have equal ends.
 - Only what ranges and repeats make counts toward a line's 100,000 points. `5:5` and `1*5` each count as
   one, `2*1:3` as six, and `5` as none.
 - A part that isn't valid gives the problem that it would give alone, but an empty part or a fourth

@@ -120,9 +120,11 @@ An item of a list may be a range, `first:last:step`. It stands for its points in
 so `(0.3:-0.1:0.1,7)` is 0.3, 0.2, 0.1, 0, -0.1 and 7. Each point is worked out in exact decimals, and
 so is the same double as if you'd typed it.
 
+- **The step comes last, unlike in MATLAB.** A range with a typed step and equal ends, such as
+  `(0.5:0.5:5)`, is refused. Any other is taken as typed, so `(-2:1:3)` is -2 and 1.
 - The step is above zero, whichever way the range runs, and the ends are a whole number of steps apart.
-- For integers, `first:last` has a step of 1. Numbers need a step, and a unit on all three parts or on
-  none, as in `(7keV:7.1keV:50eV)`.
+- For integers, `first:last` has a step of 1, and `5:5` is 5. Numbers need a step, and a unit on all
+  three parts or on none, as in `(7keV:7.1keV:50eV)`.
 - For numbers, the three parts have to be whole multiples of one power of ten, from 1e-100 to 1e100, and
   each smaller in size than 1e15 times that power.
 - A range that breaks those rules gives `bad_range`, and an end outside the declared limits gives
@@ -162,6 +164,7 @@ separately from the code that reads lines. These hold for every tree, line and b
 - **A range of integers gives just its points,** in order from one end to the other, and none beyond
   them. A range of numbers is worked out as a range of integers, as `0:0.5:0.1` is in tenths, and only
   that part of it is proved.
+- **A range whose step is typed never gives just one point.**
 - **A repeat gives the same values as typing its item that many times,** in order and bit for bit,
   wherever it is in its list.
 - **A short line can't return an enormous list.** Its lists have at most 100,000 more items in all than

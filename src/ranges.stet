@@ -39,6 +39,7 @@ pub spec fn integer_points(text: [u8]) -> [Int] {
   first = integer_in(parts[0]) else return []
   last = integer_in(parts[1]) else return []
   step = (if parts.size == 3 { integer_in(parts[2]) } else { 1 }) else return []
+  if parts.size == 3 and first == last { return [] }
   points_between(first, last, step)
 }
 
@@ -61,6 +62,11 @@ spec fn nearest(multiple: Int, power: Exponent) -> F64 {
   } else {
     0.0
   }
+}
+
+// A typed step between equal ends is probably in MATLAB's order, as in `0.5:0.5:5`.
+fn Range.check_step_is_taken(self) fails Problem {
+  if @first == @last { fail :bad_range }
 }
 
 // Fails, before it builds anything, if there are more than `room` points.
@@ -99,7 +105,9 @@ pub fn read_integer_range(text: [u8], room: Int) -> List<Int> fails Problem {
   if parts.size is not 2..=3 or parts.any(part => part.is_empty()) { fail :bad_range }
 
   step = if parts.size == 3 { read_integer(parts[2]) } else { 1 }
-  Range { first: read_integer(parts[0]), last: read_integer(parts[1]), step }.points(room)
+  range = Range { first: read_integer(parts[0]), last: read_integer(parts[1]), step }
+  if parts.size == 3 { range.check_step_is_taken() }
+  range.points(room)
 }
 
 // Returns the points of `first:last:step`, if there are at most `room`. Each is rounded only once.
@@ -116,6 +124,7 @@ pub fn read_number_range(text: [u8], units: [Unit], room: Int) -> List<F64> fail
 }
 
 fn NumberRange.read(text: [u8], units: [Unit]) -> NumberRange fails Problem {
+  claim if succeeds { result.multiples.first != result.multiples.last }
   claim if fails problem { problem is not :bad_syntax | :line_end_unknown }
 
   [first, last, step] = range_parts(text) else fail :bad_range
@@ -132,6 +141,7 @@ fn NumberRange.read(text: [u8], units: [Unit]) -> NumberRange fails Problem {
     step: exact[2].multiple_of(power) else fail :bad_range,
   }
 
+  multiples.check_step_is_taken()
   NumberRange { multiples, power }
 }
 

@@ -1,7 +1,9 @@
 import random { Rng }
 import ../posline { parse }
+import ./parameters { IntRange, IntegerList }
 import ./problems { LineError }
 import ./stage { scan_setting, scan_tree, stage_tree }
+import ./tree { Declaration, Tree }
 import ./typist { blanks, expect_identical, pick, zeros }
 
 fn frames(list: Str) -> List<Int> {
@@ -10,10 +12,10 @@ fn frames(list: Str) -> List<Int> {
 }
 
 test frames {
-  "(3:1,5:5,10:20:5)"         => [3, 2, 1, 5, 10, 15, 20]
-  "(7, 1 :\t+03\r: 1 ,3:2,2)" => [7, 1, 2, 3, 3, 2, 2]
-  "(4:-4:4)"                  => [4, 0, -4]
-  "(5:5:9223372036854775807)" => [5]
+  "(3:1,5:5,10:20:5)"                           => [3, 2, 1, 5, 10, 15, 20]
+  "(7, 1 :\t+03\r: 1 ,3:2,2)"                   => [7, 1, 2, 3, 3, 2, 2]
+  "(4:-4:4)"                                    => [4, 0, -4]
+  "(0:9223372036854775807:9223372036854775807)" => [0, Int.max_value()]
 }
 
 test "a range's ends may be further apart than an integer holds" {
@@ -28,11 +30,20 @@ test "a range of integers gives what its points give when they're typed" (seed: 
   step = 1 + rng.below(10.pow(rng.below(17)))
   stride = if rng.chance(0.5) { step } else { -step }
   points = List.filled_by(1 + rng.below(50), index => "{first + index * stride}")
-  expect frames("({first}:{points[points.size - 1]}:{step})") == frames("({points.join(",")})")
+  expect_points("SCAN:FRAM", "{first}:{points[points.size - 1]}:{step}", points)
 }
 
 fn expect_same(line: Str, typed_out: Str) {
   expect_identical(parse(scan_tree(), line), parse(scan_tree(), typed_out))
+}
+
+// Expects a range whose step is typed to give `points`, or to be refused if that's only one.
+fn expect_points(header: Str, range: Str, points: [Text]) {
+  if points.size == 1 {
+    expect refusal("{header} ({range})") == (:bad_range, 10)
+  } else {
+    expect_same("{header} ({range})", "{header} ({points.join(",")})")
+  }
 }
 
 test "a scan's points don't drift" {
@@ -60,7 +71,8 @@ test "a range of numbers may go right up to its limits" {
     ("0um:1e-97um:1e-97um", "0,1e-100"),
     ("1e114:9e114:4e114", "1e114,5e114,9e114"),
     ("-0:-1:1", "0,-1"),
-    ("-0.0e99999999999999999999:-0e-999:1", "0"),
+    ("-0.0e99999999999999999999:1:1", "0,1"),
+    ("1:-0e-999:1", "1,0"),
     ("1.{"0".repeat(500)}:0.{"0".repeat(500)}2e501:1{"0".repeat(500)}e-500", "1,2"),
   )
   expect_same("SCAN:SAMP ({range})", "SCAN:SAMP ({points})")
@@ -89,8 +101,7 @@ test "a range of numbers gives what its points give when they're typed" (seed: u
     has_unit = rng.chance(0.5)
     parts = [first, multiples[multiples.size - 1], step]
     range = parts.map(part => typed_part(edit rng, part, power, has_unit)).join(":")
-    points = multiples.map(multiple => "{multiple}e{power}").join(",")
-    expect_same("SCAN:SAMP ({range})", "SCAN:SAMP ({points})")
+    expect_points("SCAN:SAMP", range, multiples.map(multiple => "{multiple}e{power}"))
   }
 }
 
@@ -140,6 +151,7 @@ test "parts that are too fine, too large or too far apart in size are refused" {
     "0:1e15:1",
     "-5e14:500000000000001:1000000000000001",
     "1:1:1e15",
+    "-500000000000001:500000000000001:1000000000000002",
     "0:1e-101:1e-101",
     "0um:1e-98um:1e-98um",
     "0:1e115:1e115",
@@ -165,6 +177,8 @@ test refusal {
   "SCAN:GRID (1:60000),(1:40000:1)"                      => none
   "SCAN:GRID (1:60000),(0:40000:1)"                      => (:too_large, 20)
   "SCAN:SAMP (1:100000:1);FRAM (1:1)"                    => (:too_large, 28)
+  "SCAN:FRAM (5:5:9223372036854775807)"                  => (:bad_range, 10)
+  "SCAN:SAMP (-0.0e99999999999999999999:-0e-999:1)"      => (:bad_range, 10)
   "SCAN:FRAM (1:2:0.5)"                                  => (:wrong_type, 10)
   "SCAN:FRAM (1mm:2)"                                    => (:wrong_type, 10)
   "SCAN:FRAM (1:2 2)"                                    => (:wrong_type, 10)
@@ -185,11 +199,17 @@ test "the ranges of a line may make 100,000 points" {
 
 test "the declared size and limits apply to a range's points, and not to its step" {
   tree = stage_tree()
-  expect parse(tree, each("SCAN:AXES (1:4)", "SCAN:AXES (1,1:2,1)", "SCAN:AXES (2:2:9)")) succeeds
+  expect parse(tree, each("SCAN:AXES (1:4)", "SCAN:AXES (1,1:2,1)", "SCAN:AXES (2:2)")) succeeds
   expect parse(tree, each("SCAN:AXES (1,1:4)", "SCAN:AXES (1:4,1)")) fails error
     and error.problem == :too_large
   expect parse(tree, each("SCAN:AXES (0:2)", "SCAN:AXES (3:5)")) fails error
     and error.problem == :out_of_range
+
+  offsets = IntegerList { item: IntRange { min: -4, max: 5 }, max_count: 2 }
+  expect parse(
+    Tree.new([Declaration { name: "SET", parameters: [:integers(offsets)] }]),
+    "SET (-4:5:9)",
+  ) succeeds
 }
 
 test "there are no ranges outside a list" {

@@ -3,6 +3,7 @@ part of ranges
 
 proof fn integer_range_reads_back(text: [u8], first: Int, last: Int, step: Int) {
   require every n in [first, last, step] { Int.min_value() <= n <= Int.max_value() }
+  require first != last
   require text
     == signed_decimal(first)
       + ":"
