@@ -14,5 +14,8 @@ dist/timing_test
 compile stage
 sh hosts/c/stage_test.sh dist/stage
 
+compile connection_test
+dist/connection_test dist/stage
+
 compile library_test
 dist/library_test
