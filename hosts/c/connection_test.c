@@ -13,6 +13,8 @@
 #include <time.h>
 #include <unistd.h>
 
+#include "literals.h"
+
 // Times are in milliseconds. The daemon is allowed 5 seconds, and AT_ONCE leaves room for a busy machine.
 enum { AT_ONCE = 2000, ALLOWED = 5000, SLACK = 1000 };
 
@@ -24,8 +26,34 @@ enum { AT_ONCE = 2000, ALLOWED = 5000, SLACK = 1000 };
   "error at column 5: this isn't the form of a command (the line is invalid, and may end inside a binary value)\n"
 #define BAD_LINE_LOG "closing: the next line can't be found\n"
 
+typedef enum { TCP, UNIX_SOCKET, PIPES, TRANSPORT_COUNT } Transport;
+
+// Each way that a line can cost the connection. The sender stalls before a line's `rest`, if it has one.
+static const struct Ending { const char *line, *rest, *error, *log; } endings[] = {
+  {.line = BAD_LINE, .error = BAD_LINE_ERROR, .log = BAD_LINE_LOG},
+  {
+    .line = "AXIS1:POS?;GO '#15'\n",
+    .error = "error at column 12: no such command in this branch (the line is invalid, and may end inside a binary value)\n",
+    .log = BAD_LINE_LOG,
+  },
+  {
+    .line = "AXIS1:POS?;POS 1",
+    .rest = "5\n",
+    .error = "error: a line was left unfinished\n",
+    .log = "closing: a line was left unfinished\n",
+  },
+};
+
+// What the next talk is to try, if it can try several things.
+static struct Plan {
+  const struct Ending *ending;
+  Transport transport;
+  size_t lines_after;
+  int read_delay;
+} plan = {.ending = endings};
+
 static const char *stage_path;
-static char talk_name[80];
+static char talk_name[160];
 
 // The sender's side of this talk's daemon.
 static struct { pid_t pid; int to, from, log; } stage;
@@ -52,8 +80,13 @@ static char *table(void) { return repeated("SCAN:TABL #44000", "x", 4000, "\n");
 
 static char *long_list(void) { return repeated("SCAN:POIN (0.12345", ",0.12345", 999, ")\n"); }
 
-// Makes a connection on loopback, with default options.
-static void tcp_pair(int ends[2]) {
+// Makes a connection with default options. For TCP, it's on loopback.
+static void make_sockets(Transport transport, int ends[2]) {
+  if (transport == UNIX_SOCKET) {
+    EXPECT(socketpair(AF_UNIX, SOCK_STREAM, 0, ends) == 0);
+    return;
+  }
+
   struct sockaddr_in address = {.sin_family = AF_INET, .sin_addr.s_addr = htonl(INADDR_LOOPBACK)};
   socklen_t size = sizeof address;
   int listener = socket(AF_INET, SOCK_STREAM, 0);
@@ -88,14 +121,22 @@ static void start_stage(int to, int input, int output, int from) {
   stage.log = log[0];
 }
 
-static void connect_by_tcp(void) {
-  int ends[2];
-  tcp_pair(ends);
-  start_stage(ends[0], ends[1], ends[1], ends[0]);
+static void connect_by(Transport transport) {
+  int ends[2], back[2];
+  if (transport == PIPES) {
+    EXPECT(pipe(ends) == 0 && pipe(back) == 0);
+    start_stage(ends[1], ends[0], back[1], back[0]);
+  } else {
+    make_sockets(transport, ends);
+    start_stage(ends[0], ends[1], ends[1], ends[0]);
+  }
 }
 
 // Sends all of `text` in one write, or as much as the daemon takes before it exits.
-static bool send_text(const char *text) { return write(stage.to, text, strlen(text)) == (ssize_t)strlen(text); }
+static bool send_text(const char *text) {
+  size_t size = strlen(text);
+  return size == 0 || write(stage.to, text, size) == (ssize_t)size;
+}
 
 static bool is_readable_within(int file, int time) {
   return poll(&(struct pollfd){.fd = file, .events = POLLIN}, 1, time) == 1;
@@ -135,7 +176,7 @@ static void hang_up_and_expect_exit(const char *log) {
 }
 
 static void send_tables_around_a_bad_line(void) {
-  connect_by_tcp();
+  connect_by(TCP);
   EXPECT(send_text("AXIS1:POS?\n") && reads(stage.from, "0\n"));
   send_text(repeated(repeated("", table(), 20, BAD_LINE), table(), 20, ""));
   EXPECT(reads(stage.from, repeated("", "loaded 4000 bytes\n", 20, BAD_LINE_ERROR)));
@@ -144,7 +185,7 @@ static void send_tables_around_a_bad_line(void) {
 }
 
 static void read_long_replies_late(void) {
-  connect_by_tcp();
+  connect_by(TCP);
   send_text(repeated("SCAN:POIN (1000*0.12345)\n", "SCAN:POIN?\n", 20, BAD_LINE));
   sleep_ms(100);
   send_text("AXIS1:POS?\n");
@@ -155,13 +196,58 @@ static void read_long_replies_late(void) {
 }
 
 static void keep_sending_spaces(void) {
-  connect_by_tcp();
+  connect_by(TCP);
   send_text(BAD_LINE);
   expect_exit_by(now_ms() + ALLOWED + SLACK, BAD_LINE_LOG, " ", 100);
 }
 
+// Sends the line that's to cost the connection, and waits until the daemon has logged that it did.
+static void send_ending(void) {
+  send_text(plan.ending->line);
+  EXPECT(is_readable_within(stage.log, AT_ONCE + (plan.ending->rest ? ALLOWED : 0)));
+  if (plan.ending->rest) send_text(plan.ending->rest);
+}
+
+// The sender reads nothing until it has sent everything. It gets just the replies that it's owed.
+static void be_told_everything(void) {
+  connect_by(plan.transport);
+  char *after = repeated("", "AXIS1:POS?\n", plan.lines_after, "");
+  EXPECT(send_text(repeated("SCAN:POIN (1000*0.12345)\n", "SCAN:POIN?\n", 5, "")));
+  send_ending();
+  EXPECT(send_text(after) || plan.transport == PIPES);
+  sleep_ms(plan.read_delay);
+
+  EXPECT(reads(stage.from, repeated("loaded 1000 points\n", long_list(), 5, plan.ending->error)));
+  EXPECT(ends_at_once(stage.from));
+  if (plan.transport == PIPES) expect_exit_by(now_ms() + AT_ONCE, plan.ending->log, "", 10);
+  else hang_up_and_expect_exit(plan.ending->log);
+}
+
+static void never_hang_up(void) {
+  connect_by(plan.transport);
+  send_ending();
+  expect_exit_by(now_ms() + (plan.transport == PIPES ? AT_ONCE : ALLOWED + SLACK), plan.ending->log, "", 10);
+}
+
+static void flood(void) {
+  connect_by(TCP);
+  send_text(BAD_LINE);
+  expect_exit_by(now_ms() + ALLOWED + SLACK, BAD_LINE_LOG, repeated("", "AXIS1:POS?\n", 10000, ""), 0);
+}
+
+// The connection is already full of replies that the sender never reads, so the error can't be sent.
+static void leave_no_room_for_the_error(void) {
+  int ends[2];
+  make_sockets(plan.transport, ends);
+  for (char *reply = long_list(); send(ends[1], reply, strlen(reply), MSG_DONTWAIT) > 0;) continue;
+  start_stage(ends[0], ends[1], ends[1], ends[0]);
+  send_text(plan.ending->line);
+  expect_exit_by(now_ms() + (plan.ending->rest ? ALLOWED : 0) + ALLOWED + SLACK, plan.ending->log, "", 10);
+}
+
 static void start_talk(const char *name, void (*talk)(void)) {
-  snprintf(talk_name, sizeof talk_name, "%s", name);
+  snprintf(talk_name, sizeof talk_name, "%s (ending %zu, transport %d, %zu more lines, read after %d ms)", name,
+           (size_t)(plan.ending - endings), plan.transport, plan.lines_after, plan.read_delay);
   pid_t pid = fork();
   EXPECT(pid >= 0);
   if (pid > 0) return;
@@ -180,6 +266,22 @@ int main(int count, char **arguments) {
   START_TALK(send_tables_around_a_bad_line);
   START_TALK(read_long_replies_late);
   START_TALK(keep_sending_spaces);
+  START_TALK(flood);
+
+  // A million lines are more than a connection can hold, so they're only sent if the daemon takes them.
+  static const size_t line_counts[] = {0, 1, 1000000};
+  for (size_t i = 0; i < COUNT(endings); i++) {
+    for (Transport transport = 0; transport < TRANSPORT_COUNT; transport++) {
+      plan = (struct Plan){.ending = &endings[i], .transport = transport};
+      START_TALK(never_hang_up);
+      if (transport != PIPES) START_TALK(leave_no_room_for_the_error);
+      for (size_t n = 0; n < 2 * COUNT(line_counts); n++) {
+        plan.lines_after = line_counts[n / 2];
+        plan.read_delay = n % 2 ? ALLOWED - AT_ONCE : 0;
+        START_TALK(be_told_everything);
+      }
+    }
+  }
 
   int failed_count = 0;
   for (int status; wait(&status) > 0;) failed_count += status != 0;
