@@ -23,6 +23,7 @@
     ends.
 11. A short line can't make the daemon build an enormous list, whatever sizes were declared.
 12. A repeat gives the same values, bit for bit and in order, as typing its item that many times.
+13. When the daemon drops my connection over a line, I first get every reply and the reason.
 
 ## Other rules
 Where the spec is silent, the library follows SCPI, apart from the first two rules here.
@@ -108,6 +109,11 @@ Where the spec is silent, the library follows SCPI, apart from the first two rul
 - When the time is up, it replies `error: a line was left unfinished`, logs
   `closing: a line was left unfinished`, and exits with 1. That goes by when the daemon sees the bytes,
   so it also happens if the daemon was suspended past the limit.
+- Whatever line makes it close, nothing after that line is run or answered. On a socket, it ends its own
+  side straight after the error and the log, and discards input until the sender hangs up. It exits 5
+  seconds after the error at most, so a sender that reads later than that may lose replies. Over a pipe,
+  it exits as soon as the error is written.
+- At any other time, it waits for a sender to take its replies, however long that is.
 - A connection may be idle for ever between lines. Any byte starts a line, even a blank.
 - If the sender hangs up inside a line, or a line fills the 64 KB buffer, none of it is run. The sender
   is told only by the connection's closing, and the reason is logged.

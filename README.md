@@ -72,6 +72,10 @@ what follows mustn't be run. After any other problem, read on. Either way, tell 
 `found`, which is the mistake at that offset. It's never `line_end_unknown`, and in any other refusal
 it's the same as `problem`.
 
+**Don't just `close` a socket after an error.** If the sender has sent more, that resets the connection,
+and can lose the error and the replies before it. stage.c sends those, calls `shutdown` to end its own
+side, and discards whatever comes until the sender hangs up, for 5 seconds at most.
+
 **Give each line a time limit,** since the library has no clock. A stray size, as in
 `AXIS1:POS 5 #3500`, makes `posline_line_size` wait for 500 more bytes. The lines that follow are taken
 for those bytes, so an order to stop a motor would get no answer and no error. stage.c allows 5 seconds
@@ -219,4 +223,5 @@ singly after a mismatch.
   reports.
 - That the grammar is the syntax described above. A plain model generates trees with every kind of
   name and parameter, and lines for them, which are parsed, written and read back.
-- The C callers, including stage.c's time limit, and threads and large inputs.
+- The C callers, and threads and large inputs. That includes stage.c's time limits, and that a sender
+  gets every reply and the reason before it's dropped, over TCP, a Unix socket and pipes.

@@ -2,15 +2,18 @@
 // motors.
 #include <errno.h>
 #include <poll.h>
+#include <signal.h>
 #include <stdio.h>
 #include <string.h>
+#include <sys/socket.h>
 #include <time.h>
 #include <unistd.h>
 
 #include "literals.h"
 #include "posline.h"
 
-enum { AXIS_COUNT = 3, MAX_POINTS = 1000, REPLY_LIMIT = 48, RECEIVE_LIMIT = 1 << 16, LINE_TIME_LIMIT_MS = 5000 };
+enum { AXIS_COUNT = 3, MAX_POINTS = 1000, REPLY_LIMIT = 48, RECEIVE_LIMIT = 1 << 16 };
+enum { LINE_TIME_LIMIT_MS = 5000, CLOSING_TIME_LIMIT_MS = 5000 };
 
 #define AXES LIST(posline_IntRange, {.min = 1, .max = AXIS_COUNT})
 #define UNITS(whole, thousandth) LIST(posline_Unit, {TEXT(whole), 0}, {TEXT(thousandth), -3})
@@ -120,19 +123,6 @@ static void send_refusal(posline_LineError error) {
   printf("\n");
 }
 
-// Returns false if the bytes after this line may be part of a binary value, and so mustn't be run.
-static bool handle_line(const posline_Tree *tree, posline_Bytes line) {
-  posline_CommandListOrLineError commands = posline_parse(tree, line);
-  if (commands.kind == posline_CommandListOrLineError_failed) {
-    send_refusal(commands.failed);
-    return commands.failed.problem != posline_Problem_line_end_unknown;
-  }
-
-  for (size_t i = 0; i < commands.ok.size; i++) execute(tree, &commands.ok.data[i]);
-  posline_drop_CommandList(&commands.ok);
-  return true;
-}
-
 static int64_t now_ms(void) {
   struct timespec now;
   clock_gettime(CLOCK_MONOTONIC, &now);
@@ -147,6 +137,59 @@ static int wait_for_input(int socket, int64_t deadline) {
   return now_ms() < deadline ? ready : 0;
 }
 
+// When the daemon has to be gone, or 0 while no line has cost the connection.
+static int64_t closing_deadline;
+
+static void stop_sending(int signal_number) {
+  (void)signal_number;
+  int saved = errno;
+  shutdown(STDOUT_FILENO, SHUT_WR);
+  errno = saved;
+}
+
+// Call this before sending the error for a line that costs the connection. If the sender never makes
+// room for that error on its socket, the alarm fails the write. A failed write mustn't cost the log.
+static void start_closing(void) {
+  closing_deadline = now_ms() + CLOSING_TIME_LIMIT_MS;
+  signal(SIGPIPE, SIG_IGN);
+  sigaction(SIGALRM, &(struct sigaction){.sa_handler = stop_sending, .sa_flags = SA_RESTART}, NULL);
+  alarm(CLOSING_TIME_LIMIT_MS / 1000);
+}
+
+// Closing a socket that has input unread, or that gets more, resets it and loses replies. So this ends
+// only the daemon's side, and then discards what comes until the sender hangs up. A pipe needs neither.
+static void finish_closing(int socket) {
+  if (shutdown(STDOUT_FILENO, SHUT_WR) != 0) return;
+
+  static uint8_t discarded[RECEIVE_LIMIT];
+  for (int ready; (ready = wait_for_input(socket, closing_deadline)) != 0;) {
+    ssize_t received = ready < 0 ? -1 : read(socket, discarded, sizeof discarded);
+    if (received == 0 || (received < 0 && errno != EINTR)) return;
+  }
+}
+
+// Tells the sender why a line that never arrived whole costs the connection, and returns `why`.
+static const char *drop_line(const char *why) {
+  start_closing();
+  printf("error: %s\n", why);
+  return why;
+}
+
+// Returns false if the bytes after this line may be part of a binary value, and so mustn't be run.
+static bool handle_line(const posline_Tree *tree, posline_Bytes line) {
+  posline_CommandListOrLineError commands = posline_parse(tree, line);
+  if (commands.kind == posline_CommandListOrLineError_failed) {
+    bool can_read_on = commands.failed.problem != posline_Problem_line_end_unknown;
+    if (!can_read_on) start_closing();
+    send_refusal(commands.failed);
+    return can_read_on;
+  }
+
+  for (size_t i = 0; i < commands.ok.size; i++) execute(tree, &commands.ok.data[i]);
+  posline_drop_CommandList(&commands.ok);
+  return true;
+}
+
 // Handles lines until the peer closes the connection. Returns what went wrong, or NULL.
 static const char *serve(const posline_Tree *tree, int socket) {
   static uint8_t buffer[RECEIVE_LIMIT];
@@ -157,10 +200,7 @@ static const char *serve(const posline_Tree *tree, int socket) {
   while (size < sizeof buffer) {
     // Without a limit, a stray size such as `#3500` would swallow the next lines in silence.
     int ready = size == 0 ? 1 : wait_for_input(socket, deadline);
-    if (ready == 0) {
-      printf("error: a line was left unfinished\n");
-      return "a line was left unfinished";
-    }
+    if (ready == 0) return drop_line("a line was left unfinished");
 
     ssize_t received = ready < 0 ? -1 : read(socket, buffer + size, sizeof buffer - size);
     if (received < 0 && errno == EINTR) continue;
@@ -200,6 +240,7 @@ int main(void) {
   const char *problem = serve(&tree.ok, STDIN_FILENO);
   fflush(stdout);
   if (problem) fprintf(stderr, "closing: %s\n", problem);
+  if (closing_deadline) finish_closing(STDIN_FILENO);
   posline_drop_Tree(&tree.ok);
   return problem ? 1 : 0;
 }

@@ -86,6 +86,7 @@ void sim_fflush(void) {
 #define read(socket, buffer, room) ((void)(socket), sim_read(buffer, room))
 #define poll sim_poll
 #define clock_gettime(clock, time) sim_clock_gettime(time)
+#define alarm(seconds) ((void)0)
 #define printf sim_printf
 #define fflush(file) sim_fflush()
 #define main stage_main
