@@ -201,6 +201,14 @@ static void keep_sending_spaces(void) {
   expect_exit_by(now_ms() + ALLOWED + SLACK, BAD_LINE_LOG, " ", 100);
 }
 
+static void send_one_byte_too_many(void) {
+  connect_by(TCP);
+  EXPECT(send_text(repeated("AXIS1:POS?", " ", 65525, "\n")) && reads(stage.from, "0\n"));
+  send_text(repeated("AXIS1:POS?", " ", 65526, "\n"));
+  EXPECT(reads(stage.from, "error: a line is too long\n") && ends_at_once(stage.from));
+  hang_up_and_expect_exit("closing: a line is too long\n");
+}
+
 // Sends the line that's to cost the connection, and waits until the daemon has logged that it did.
 static void send_ending(void) {
   send_text(plan.ending->line);
@@ -266,6 +274,7 @@ int main(int count, char **arguments) {
   START_TALK(send_tables_around_a_bad_line);
   START_TALK(read_long_replies_late);
   START_TALK(keep_sending_spaces);
+  START_TALK(send_one_byte_too_many);
   START_TALK(flood);
 
   // A million lines are more than a connection can hold, so they're only sent if the daemon takes them.

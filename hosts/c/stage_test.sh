@@ -68,8 +68,14 @@ printf 'SCAN:NAME "a\nSCAN:TABEL #214\nAXIS1:POS 40\n\nAXIS1:POS?\n' |
 printf 'SCAN:TABL # 214\nAXIS1:POS 40\n\nAXIS1:POS?\n' |
   check "the bytes after a damaged size are read as lines" "error at column 11: $malformed\n40\nexit 0"
 
-printf 'AXIS1:POS?' | check "a line that's cut off isn't run" 'closing: the last line was cut off\nexit 1'
-printf '%65536s' '' | check "a line that fills the buffer ends the connection" 'closing: a line is too long\nexit 1'
+cut_off='error: the last line was cut off\nclosing: the last line was cut off\nexit 1'
+printf 'AXIS1:POS?' | check "a line that's cut off isn't run" "$cut_off"
+printf 'AXIS1:POS 2;POS?\nAXIS1:POS 1' | check "its error follows the earlier replies" "2\n$cut_off"
+printf 'AXIS1:POS 2;POS?\nAXIS1:POS 1\n' | check "a last line with its newline is whole" '2\nexit 0'
+
+too_long='error: a line is too long\nclosing: a line is too long\nexit 1'
+printf '%65536s' '' | check "a line that fills the buffer ends the connection" "$too_long"
+printf 'AXIS1:POS?%65525s\nAXIS1:POS?%65526s\n' '' '' | check "a line may have 65,536 bytes, and no more" "0\n$too_long"
 
 # talk WHAT EXPECTED SENDER does the same in the background, on a connection that's held open until
 # the commands in SENDER end. There, `mark` puts a time among the replies, to show when they came.
