@@ -28,20 +28,27 @@ enum { AT_ONCE = 2000, ALLOWED = 5000, SLACK = 1000 };
 
 typedef enum { TCP, UNIX_SOCKET, PIPES, TRANSPORT_COUNT } Transport;
 
-// Each way that a line can cost the connection. The sender stalls before a line's `rest`, if it has one.
-static const struct Ending { const char *line, *rest, *error, *log; } endings[] = {
+#define DROPPED(why) .error = "error: " why "\n", .log = "closing: " why "\n"
+
+// Each way that a line can cost the connection.
+static const struct Ending {
+  const char *line;
+  const char *filler;  // If there's one, the line goes on with 10,000 of it.
+  const char *rest;    // If there's one, the sender stalls before it.
+  bool ends_input;
+  const char *error, *log;
+} endings[] = {
   {.line = BAD_LINE, .error = BAD_LINE_ERROR, .log = BAD_LINE_LOG},
   {
     .line = "AXIS1:POS?;GO '#15'\n",
     .error = "error at column 12: no such command in this branch (the line is invalid, and may end inside a binary value)\n",
     .log = BAD_LINE_LOG,
   },
-  {
-    .line = "AXIS1:POS?;POS 1",
-    .rest = "5\n",
-    .error = "error: a line was left unfinished\n",
-    .log = "closing: a line was left unfinished\n",
-  },
+  {.line = "AXIS1:POS?;POS 1", .rest = "5\n", DROPPED("a line was left unfinished")},
+  {.line = "AXIS1:POS?;:SCAN:POIN (0", .filler = ",0.12345", DROPPED("a line is too long")},
+  {.line = "SCAN:TABL #6110000", .filler = "\nAXIS1:POS?", DROPPED("a line is too long")},
+  {.line = "AXIS1:POS?", .ends_input = true, DROPPED("the last line was cut off")},
+  {.line = "SCAN:TABL #299\nAXIS1:POS?\n", .ends_input = true, DROPPED("the last line was cut off")},
 };
 
 // What the next talk is to try, if it can try several things.
@@ -209,9 +216,17 @@ static void send_one_byte_too_many(void) {
   hang_up_and_expect_exit("closing: a line is too long\n");
 }
 
+static void send_last_line(void) {
+  send_text(plan.ending->filler ? repeated(plan.ending->line, plan.ending->filler, 10000, "") : plan.ending->line);
+  if (!plan.ending->ends_input) return;
+  if (plan.transport == PIPES) close(stage.to);
+  else shutdown(stage.to, SHUT_WR);
+  stage.to = -1;
+}
+
 // Sends the line that's to cost the connection, and waits until the daemon has logged that it did.
 static void send_ending(void) {
-  send_text(plan.ending->line);
+  send_last_line();
   EXPECT(is_readable_within(stage.log, AT_ONCE + (plan.ending->rest ? ALLOWED : 0)));
   if (plan.ending->rest) send_text(plan.ending->rest);
 }
@@ -237,6 +252,14 @@ static void never_hang_up(void) {
   expect_exit_by(now_ms() + (plan.transport == PIPES ? AT_ONCE : ALLOWED + SLACK), plan.ending->log, "", 10);
 }
 
+// There's nobody left to tell, but the daemon still logs why it closed.
+static void leave_before_the_error(void) {
+  connect_by(plan.transport);
+  send_text(plan.ending->line);
+  if (plan.transport == PIPES) close(stage.from);
+  hang_up_and_expect_exit(plan.ending->log);
+}
+
 static void flood(void) {
   connect_by(TCP);
   send_text(BAD_LINE);
@@ -249,7 +272,7 @@ static void leave_no_room_for_the_error(void) {
   make_sockets(plan.transport, ends);
   for (char *reply = long_list(); send(ends[1], reply, strlen(reply), MSG_DONTWAIT) > 0;) continue;
   start_stage(ends[0], ends[1], ends[1], ends[0]);
-  send_text(plan.ending->line);
+  send_last_line();
   expect_exit_by(now_ms() + (plan.ending->rest ? ALLOWED : 0) + ALLOWED + SLACK, plan.ending->log, "", 10);
 }
 
@@ -284,7 +307,8 @@ int main(int count, char **arguments) {
       plan = (struct Plan){.ending = &endings[i], .transport = transport};
       START_TALK(never_hang_up);
       if (transport != PIPES) START_TALK(leave_no_room_for_the_error);
-      for (size_t n = 0; n < 2 * COUNT(line_counts); n++) {
+      if (endings[i].ends_input) START_TALK(leave_before_the_error);
+      for (size_t n = 0; n < 2 * (endings[i].ends_input ? 1 : COUNT(line_counts)); n++) {
         plan.lines_after = line_counts[n / 2];
         plan.read_delay = n % 2 ? ALLOWED - AT_ONCE : 0;
         START_TALK(be_told_everything);

@@ -1,5 +1,6 @@
-// Runs stage.c on a simulated clock and socket, for senders that stall at any byte of any line. What
-// it replies, and when it closes, have to match a model that only knows when each byte arrived.
+// Runs stage.c on a simulated clock and socket, for senders that stall or hang up at any byte of any
+// line. What it replies, and when it closes, have to match a model that only knows when each byte
+// arrived.
 #include <errno.h>
 #include <poll.h>
 #include <stdarg.h>
@@ -111,7 +112,7 @@ static bool try_a_sender(const posline_Tree *tree, int run) {
   sim = (struct Simulation){.reply_time = PICK(reply_times), .oversleeps = below(8) == 0};
   char expected[sizeof sim.replies] = "";
   int64_t sent_at = 0, free_at = 0;
-  bool is_late = false;
+  bool is_late = false, is_cut_off = false;
 
   for (size_t left = 1 + below(6); left > 0; left--) {
     struct Sample sample = PICK(samples);
@@ -123,14 +124,18 @@ static bool try_a_sender(const posline_Tree *tree, int run) {
       sim.bytes[sim.size++] = sample.line[i];
     }
 
+    if (left == 1) sim.arrivals[sim.size] = sent_at + PICK(pauses);
     if (is_late) continue;
 
     // A line's time starts once its first byte is there, and the lines before it have been answered.
     if (free_at < sim.arrivals[start]) free_at = sim.arrivals[start];
-    is_late = size < whole || sent_at >= free_at + ALLOWED;
+    is_late = (size < whole ? sim.arrivals[sim.size] : sent_at) >= free_at + ALLOWED;
     if (is_late) {
       strcat(expected, "error: a line was left unfinished\n");
       free_at += ALLOWED;
+    } else if (size < whole) {
+      strcat(expected, "error: the last line was cut off\n");
+      is_cut_off = true;
     } else {
       strcat(expected, sample.reply);
       if (free_at < sent_at) free_at = sent_at;
@@ -138,15 +143,15 @@ static bool try_a_sender(const posline_Tree *tree, int run) {
     }
   }
 
-  int64_t hangs_up_at = sim.arrivals[sim.size] = sent_at + DAY;
+  int64_t closes_at = is_late || free_at > sim.arrivals[sim.size] ? free_at : sim.arrivals[sim.size];
+  const char *reason = is_late ? "a line was left unfinished" : is_cut_off ? "the last line was cut off" : NULL;
   const char *problem = serve(tree, STDIN_FILENO);
-  bool closes_rightly = is_late
-    ? problem && !strcmp(problem, "a line was left unfinished") && (sim.oversleeps ? sim.now >= free_at : sim.now == free_at)
-    : !problem && sim.now == hangs_up_at;
+  bool closes_rightly = (reason ? problem && !strcmp(problem, reason) : !problem) &&
+                        (is_late && sim.oversleeps ? sim.now >= closes_at : sim.now == closes_at);
   if (closes_rightly && !strcmp(sim.replies, expected)) return is_late;
 
   fprintf(stderr, "FAILED: run %d\nsent:\n%s\nexpected:\n%sclosing at %lld\ngot:\n%sclosing at %lld: %s\n", run, sim.bytes,
-          expected, (long long)(is_late ? free_at : hangs_up_at), sim.replies, (long long)sim.now, problem ? problem : "no problem");
+          expected, (long long)closes_at, sim.replies, (long long)sim.now, problem ? problem : "no problem");
   exit(1);
 }
 
