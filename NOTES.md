@@ -115,5 +115,7 @@ Where the spec is silent, the library follows SCPI, apart from the first two rul
   it exits as soon as the error is written.
 - At any other time, it waits for a sender to take its replies, however long that is.
 - A connection may be idle for ever between lines. Any byte starts a line, even a blank.
-- If the sender hangs up inside a line, or a line fills the 64 KB buffer, none of it is run. The sender
-  is told only by the connection's closing, and the reason is logged.
+- A line of over 65,536 bytes, with its newline, gets `error: a line is too long`, as soon as that many
+  have come with no end. One that's cut off sooner by the end of the input gets
+  `error: the last line was cut off`. None of either is run. The daemon logs the same words after
+  `closing:`, and exits with 1, even if the sender has already gone.

@@ -207,7 +207,7 @@ static const char *serve(const posline_Tree *tree, int socket) {
     if (received < 0) return strerror(errno);
 
     // A line that was cut off isn't run, since its `POS 1` may be the start of `POS 15`.
-    if (received == 0) return size == 0 ? NULL : "the last line was cut off";
+    if (received == 0) return size == 0 ? NULL : drop_line("the last line was cut off");
     bool was_idle = size == 0;
     size += received;
 
@@ -226,7 +226,7 @@ static const char *serve(const posline_Tree *tree, int socket) {
     if (was_idle || done > 0) deadline = now_ms() + LINE_TIME_LIMIT_MS;
   }
 
-  return "a line is too long";
+  return drop_line("a line is too long");
 }
 
 int main(void) {
