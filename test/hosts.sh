@@ -19,3 +19,6 @@ dist/connection_test dist/stage
 
 compile library_test
 dist/library_test
+
+compile memory_test
+dist/memory_test
