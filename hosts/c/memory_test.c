@@ -16,7 +16,7 @@ static size_t figure(size_t line_size) { return 160 * line_size + FIXED_PART; }
 
 typedef struct { char bytes[1 << 20]; size_t size; } Buffer;
 
-static Buffer name, line;
+static Buffer name, choice, line;
 
 static void add(Buffer *buffer, const char *part, size_t count) {
   size_t size = strlen(part);
@@ -59,7 +59,7 @@ static size_t commands_within(size_t limit, const posline_Tree *tree) {
 }
 
 static void test_many_short_commands(const char *declared, const char *first, const char *next) {
-  name.size = line.size = 0;
+  name.size = choice.size = line.size = 0;
   add(&name, declared, 1);
   add(&line, first, 1);
   add(&line, next, 32768);
@@ -70,7 +70,165 @@ static void test_many_short_commands(const char *declared, const char *first, co
   posline_drop_Tree(&tree);
 }
 
+// An allocator that's as wasteful as a usual malloc can be. Each block has a header, is rounded up, and
+// moves whenever it's resized.
+enum { HEADER = 16 };
+
+static size_t held, most_held;
+
+static size_t cost_of(size_t size) { return HEADER + (size + 15) / 16 * 16; }
+
+static size_t *header_of(void *block) { return (size_t *)((char *)block - HEADER); }
+
+static void *allocate(size_t size) {
+  size_t *header = calloc(1, HEADER + size);
+  EXPECT(header);
+  held += cost_of(*header = size);
+  if (held > most_held) most_held = held;
+  return (char *)header + HEADER;
+}
+
+static void release(void *block) {
+  if (!block) return;
+  held -= cost_of(*header_of(block));
+  free(header_of(block));
+}
+
+static void *resize(void *block, size_t size) {
+  void *moved = allocate(size);
+  if (block) memcpy(moved, block, size < *header_of(block) ? size : *header_of(block));
+  release(block);
+  return moved;
+}
+
+// Returns the most memory that parsing `line` holds at once, with no heap.
+static size_t peak_memory(const posline_Tree *tree) {
+  size_t before = most_held = held;
+  posline_CommandListOrLineError commands = posline_parse(tree, (posline_Bytes){(const uint8_t *)line.bytes, line.size});
+  if (commands.kind == posline_CommandListOrLineError_ok) posline_drop_CommandList(&commands.ok);
+  return most_held - before;
+}
+
+static size_t below(size_t limit) {
+  static uint64_t bits = 1;
+  bits = bits * 6364136223846793005u + 1442695040888963407u;
+  return (bits >> 33) % limit;
+}
+
+#define PICK(array) (array)[below(COUNT(array))]
+
+// Returns 0, or a number from 1 up to 2 to the `power`. A list of one more than that has just doubled.
+static size_t awkward_count(int power) { return below(3) == 0 ? 0 : (size_t)1 << below(power + 1); }
+
+#define INTEGERS {.kind = posline_Parameter_integers, .integers = {{0, INT64_MAX}, UINT32_MAX}}
+#define QUANTITY {.min = 0, .max = 1e9, .units = LIST(posline_Unit, {TEXT("m"), 1})}
+#define NUMBERS {.kind = posline_Parameter_numbers, .numbers = {QUANTITY, UINT32_MAX}}
+
+// Each kind of parameter, with the shortest ways to type a value. The one choice is `choice`.
+static const struct Kind { posline_Parameter parameter; const char *typed; } kinds[] = {
+  {{.kind = posline_Parameter_integer, .integer = {0, 9}}, "1"},
+  {{.kind = posline_Parameter_number, .number = QUANTITY}, "1m"},
+  {{.kind = posline_Parameter_boolean}, "1"},
+  {{.kind = posline_Parameter_choice}, "C"},
+  {{.kind = posline_Parameter_text, .text = 9}, "'a'"},
+  {{.kind = posline_Parameter_binary, .binary = 9}, "#11a"},
+  {INTEGERS, "()"},
+  {INTEGERS, "(1)"},
+  {NUMBERS, "(1,1,1,1,1)"},
+  {INTEGERS, "(1:9,1)"},
+  {NUMBERS, "(2*1:4:1,1)"},
+};
+
+// Floods of these make a line invalid, at each stage of reading it.
+static const char *const floods[] = {";B", ":A", ",1", ",(1)", ",''", ";B 1", ":", "*", "'", "1", "\n"};
+
+// Draws a tree, and a line that types its command over and over in the fewest bytes. It may be damaged.
+// Returns whether it was accepted.
+static bool try_a_tree_and_a_line(void) {
+  name.size = choice.size = line.size = 0;
+  size_t depth = below(4) == 0 ? 0 : 1 + awkward_count(6), numbered_share = below(3);
+  for (size_t i = 0; i < depth; i++) {
+    bool is_numbered = below(2) < numbered_share;
+    add(&name, is_numbered ? "A#:" : "A:", 1);
+    add(&line, is_numbered ? "A1:" : "A:", 1);
+  }
+
+  add(&name, "Z", 1);
+  add(&name, "z", below(2) * awkward_count(12));
+
+  struct Kind kind = PICK(kinds);
+  size_t value_count = below(2) * (1 + awkward_count(4));
+  posline_Text chosen = {.data = choice.bytes};
+  if (value_count > 0 && kind.parameter.kind == posline_Parameter_choice) {
+    add(&choice, "C", 1);
+    add(&choice, "c", awkward_count(12));
+    chosen.size = choice.size;
+    kind.parameter.choice = (posline_TextList){.data = &chosen, .size = 1};
+  }
+
+  posline_Parameter parameters[17];
+  for (size_t i = 0; i < value_count; i++) parameters[i] = kind.parameter;
+  posline_Tree tree = tree_with((posline_ParameterList){.data = parameters, .size = value_count});
+
+  for (size_t left = 1 + awkward_count(11); left > 0; left--) {
+    add(&line, "Z", 1);
+    for (size_t i = 0; i < value_count; i++) {
+      add(&line, i == 0 ? " " : ",", 1);
+      add(&line, kind.typed, 1);
+    }
+
+    if (left > 1) add(&line, ";", 1);
+  }
+
+  // A flood goes at the end, or inside the last list.
+  if (below(2) == 0) {
+    bool is_inside = line.bytes[line.size - 1] == ')' && below(2) == 0;
+    line.size -= is_inside;
+    add(&line, PICK(floods), 1 + awkward_count(14));
+    add(&line, ")", is_inside);
+  }
+
+  // Most of the fixed part is kept from lines that make no points, or it could hide what a longer one needs.
+  bool makes_points = value_count > 0 && strchr(kind.typed, ':');
+  size_t limit = figure(line.size) - (makes_points ? 0 : FIXED_PART - 10000);
+  bool is_accepted = commands_within(limit, &tree) > 0;
+  EXPECT(peak_memory(&tree) <= limit);
+  posline_drop_Tree(&tree);
+  return is_accepted;
+}
+
+static void test_any_tree_and_line(void) {
+  int run_count = 3000, accepted_count = 0;
+  for (int run = 0; run < run_count; run++) accepted_count += try_a_tree_and_a_line();
+  EXPECT(accepted_count > run_count / 4 && accepted_count < run_count * 3 / 4);
+}
+
+// A short line makes all of its 100,000 points in two parts, each of which may grow a list.
+static void test_any_split_of_the_points(void) {
+  static const char *const makers[] = {"%zu*1", "1:%zu:1", "1*1:%zu:1"};
+  static const char *const gaps[] = {",", ",1,", ",1);Z ("};
+  name.size = choice.size = 0;
+  add(&name, "Z", 1);
+  posline_Tree tree = tree_with((posline_ParameterList)LIST(posline_Parameter, NUMBERS));
+  for (int run = 0; run < 300; run++) {
+    size_t first = below(2) ? 2 + below(99997) : 99998;
+    line.size = sprintf(line.bytes, "Z (");
+    line.size += sprintf(line.bytes + line.size, PICK(makers), first);
+    add(&line, PICK(gaps), 1);
+    line.size += sprintf(line.bytes + line.size, PICK(makers), 100000 - first);
+    add(&line, ",1)", 1);
+    EXPECT(commands_within(figure(line.size), &tree) > 0 && peak_memory(&tree) <= figure(line.size));
+  }
+
+  posline_drop_Tree(&tree);
+}
+
 int main(void) {
+  static const posline_Allocator allocator = {allocate, allocate, resize, release};
+  posline_use_allocator(&allocator);
+
+  test_any_split_of_the_points();
+  test_any_tree_and_line();
   test_many_short_commands("AXIS#:X", "AXIS1:X", ";X");
   test_many_short_commands("A#:B#:C#:D#:E#:F#:G#:H#:I#:J#:K#:L#:Z", "A1:B1:C1:D1:E1:F1:G1:H1:I1:J1:K1:L1:Z", ";Z");
 }
