@@ -24,6 +24,7 @@
 11. A short line can't make the daemon build an enormous list, whatever sizes were declared.
 12. A repeat gives the same values, bit for bit and in order, as typing its item that many times.
 13. When the daemon drops my connection over a line, I first get every reply and the reason.
+14. No line takes more memory to parse than README.md says.
 
 ## Other rules
 Where the spec is silent, the library follows SCPI, apart from the first two rules here.
@@ -95,8 +96,8 @@ Where the spec is silent, the library follows SCPI, apart from the first two rul
 - Outside quotes, a binary value's size is believed even in an invalid line, so `SCAN:NAME run #3500`
   swallows the next 500 bytes. The library has no clock, and leaves it to the daemon to limit that
   wait. A newline ends an unclosed quote.
-- The library leaves it to the daemon to limit the work that one line causes. A line can take 160 times
-  its size in memory, and more for what its ranges and repeats make, so a daemon needs one of
+- The library leaves it to the daemon to limit the work that one line causes. A line can take hundreds of
+  times its size in memory, and more for what its ranges and repeats make, so a daemon needs one of
   README.md's limits, and `line_size` starts again on every call.
 
 ### The sample daemon

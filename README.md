@@ -86,11 +86,19 @@ Free each `ok` with its `posline_drop_` function. Failures own nothing, and no t
 byte. The process aborts if memory runs out, if a name, a unit or a choice that C passes isn't UTF-8,
 or if a `kind` or a problem isn't one of the header's, unless the call is inside `posline_TRY`.
 
-**Limit your receive buffer,** since parsing can take 160 times a line's size in memory, **plus 3 MB for
-its ranges and repeats,** however short it is. Up to 1.6 MB of that stays with the commands until you
-free them. If the buffer has to be large, for binary values, call `posline_parse` inside `posline_TRY`,
-with a new `posline_Heap` that has a `limit`, and free the commands with the same heap.
-hosts/c/library_test.c shows how.
+**Limit your receive buffer,** since parsing a line, whether it's accepted or refused, can take this
+many bytes of memory:
+
+    (300 + 4 × N) × the line's size + 3,000,000
+
+N is the size in bytes of the longest name or choice that you declared, since each command gets its own
+copy of those, however briefly they were typed. In stage.c that's `AXIS#:POSition?`, so N is 15, and a
+line of 65,536 bytes can take 26.6 MB. The 3 MB is for ranges and repeats, however short the line is,
+and up to 1.6 MB of it stays with the commands until you free them.
+
+If the buffer has to be large, for binary values, call `posline_parse` inside `posline_TRY`, with a new
+`posline_Heap` that has a `limit`, and free the commands with the same heap. hosts/c/library_test.c
+shows how.
 
 **Older receivers refuse ranges,** and `posline_write` uses one wherever it's shorter, so even the list
 1, 2, 3 is written as `(1:3)`. Update the programs that read your lines before those that write them.
@@ -197,7 +205,6 @@ separately from the code that reads lines. These hold for every tree, line and b
 - **Numbers and units.** It isn't proved that `1500um` gives 1.5, or which spellings of a `number`, a unit
   or a range of numbers are accepted. The proofs take the library's own reading of those as right.
 - **Memory and time.** No limit on either is proved, and the figures under "Call it" are only measured.
-  A line of very short commands can take more memory than they allow for (see [REVIEWS.md](REVIEWS.md)).
 - **What a sender meant.** A missing quote that leaves a line valid, or a wrong size that leaves it well
   formed, is taken as typed. So a slip can still get a binary value's bytes run as commands.
 - **Your C code.** Closing the connection after `line_end_unknown` is up to your daemon.
@@ -223,5 +230,7 @@ singly after a mismatch.
   reports.
 - That the grammar is the syntax described above. A plain model generates trees with every kind of
   name and parameter, and lines for them, which are parsed, written and read back.
+- That `parse` keeps to the figure for memory. Generated trees and lines are parsed within it, with a
+  heap and without.
 - The C callers, and threads and large inputs. That includes stage.c's time limits, and that a sender
   gets every reply and the reason before it's dropped, over TCP, a Unix socket and pipes.

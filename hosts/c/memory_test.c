@@ -9,14 +9,18 @@
 #define EXPECT(condition) \
   ((condition) ? (void)0 : (printf("FAILED at line %d: %s\n", __LINE__, #condition), exit(1)))
 
+typedef struct { char bytes[1 << 20]; size_t size; } Buffer;
+
+// The tree has one command, with this name and at most this choice.
+static Buffer name, choice, line;
+
 // This and `figure` say what README.md does, so change them together.
 enum { FIXED_PART = 3000000 };
 
-static size_t figure(size_t line_size) { return 160 * line_size + FIXED_PART; }
-
-typedef struct { char bytes[1 << 20]; size_t size; } Buffer;
-
-static Buffer name, choice, line;
+static size_t figure(void) {
+  size_t longest = name.size > choice.size ? name.size : choice.size;
+  return (300 + 4 * longest) * line.size + FIXED_PART;
+}
 
 static void add(Buffer *buffer, const char *part, size_t count) {
   size_t size = strlen(part);
@@ -66,7 +70,7 @@ static void test_many_short_commands(const char *declared, const char *first, co
   add(&line, "\n", 1);
 
   posline_Tree tree = tree_with((posline_ParameterList){0});
-  EXPECT(commands_within(figure(line.size), &tree) == 32769);
+  EXPECT(commands_within(figure(), &tree) == 32769);
   posline_drop_Tree(&tree);
 }
 
@@ -190,7 +194,7 @@ static bool try_a_tree_and_a_line(void) {
 
   // Most of the fixed part is kept from lines that make no points, or it could hide what a longer one needs.
   bool makes_points = value_count > 0 && strchr(kind.typed, ':');
-  size_t limit = figure(line.size) - (makes_points ? 0 : FIXED_PART - 10000);
+  size_t limit = figure() - (makes_points ? 0 : FIXED_PART - 10000);
   bool is_accepted = commands_within(limit, &tree) > 0;
   EXPECT(peak_memory(&tree) <= limit);
   posline_drop_Tree(&tree);
@@ -217,7 +221,7 @@ static void test_any_split_of_the_points(void) {
     add(&line, PICK(gaps), 1);
     line.size += sprintf(line.bytes + line.size, PICK(makers), 100000 - first);
     add(&line, ",1)", 1);
-    EXPECT(commands_within(figure(line.size), &tree) > 0 && peak_memory(&tree) <= figure(line.size));
+    EXPECT(commands_within(figure(), &tree) > 0 && peak_memory(&tree) <= figure());
   }
 
   posline_drop_Tree(&tree);
