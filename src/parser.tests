@@ -130,6 +130,18 @@ test "every kind of mistake is still named when its line costs the connection" {
     and error == LineError { problem: :line_end_unknown, offset, found }
 }
 
+test "a form feed after a number isn't a blank" {
+  line = each(
+    "AXIS1:POS 2~um",
+    "AXIS1:POS 1~",
+    "SCAN:POIN (1~,2)",
+    "SCAN:POIN (0:1:0.5~)",
+    "SCAN:POIN (2*1~)",
+  )
+  expect refusal(line.bytes.replace("~", [0x0c])) == (:unknown_unit, 10)
+  expect parse(stage_tree(), "AXIS1:POS 2 \t\rum") == [position(1, 0.002)]
+}
+
 test "a text has to be UTF-8" {
   expect refusal(concat(["SCAN:NAME '", [0xff], "'"])) == (:bad_text, 10)
 }
