@@ -142,6 +142,43 @@ test "a form feed after a number isn't a blank" {
   expect parse(stage_tree(), "AXIS1:POS 2 \t\rum") == [position(1, 0.002)]
 }
 
+// Returns each byte that isn't a visible ASCII character, and some of Unicode's spaces.
+fn unseen_bytes() -> List<List<u8>> {
+  var all = List<List<u8>>()
+  for byte in 0..256 {
+    if u8(byte) is not '!'..='~' { all.push([u8(byte)]) }
+  }
+
+  for space in "\u{85}\u{a0}\u{2003}\u{2028}\u{feff}".chars { all.push("{space}".into_bytes()) }
+  all
+}
+
+test "only a space, a tab or a CR is a blank, wherever one may go" {
+  // Each `~` is a place for blanks.
+  pieces = each(
+    "~AXIS1:POS ~2~um~;~VEL~ 3e0~;~POS?~;~*RST~;~\n",
+    "SCAN ~FLY~,~1~;:AXIS1:LIM0:ENAB ~ON~\n",
+    "SCAN:NAME ~'a'~;TABL ~#11a~;AXES ~(~)~\n",
+    "SCAN:AXES (~1~,~1~*~2~,~1~:~2~:~1~)\n",
+    "SCAN:POIN (~1~,~2~*~1~,~0~:~1~:~1~,~2~*~0~um~:~1~mm~:~1e3~um~)\n",
+  )
+    .split('~')
+    .list()
+
+  tree = stage_tree()
+  meant = parse(tree, pieces.join(""))
+  for at in 1..pieces.size {
+    for filler in unseen_bytes() {
+      line = concat([pieces[..at].join(""), filler, pieces[at..].join("")])
+      if filler is [' ' | '\t' | '\r'] {
+        expect parse(tree, line) == meant
+      } else {
+        expect parse(tree, line) fails _
+      }
+    }
+  }
+}
+
 test "a text has to be UTF-8" {
   expect refusal(concat(["SCAN:NAME '", [0xff], "'"])) == (:bad_text, 10)
 }
