@@ -25,6 +25,7 @@
 12. A repeat gives the same values, bit for bit and in order, as typing its item that many times.
 13. When the daemon drops my connection over a line, I first get every reply and the reason.
 14. No line takes more memory to parse than README.md says.
+15. Only a space, a tab or a CR ever counts as a blank.
 
 ## Other rules
 Where the spec is silent, the library follows SCPI, apart from the first two rules here.
@@ -41,7 +42,7 @@ Where the spec is silent, the library follows SCPI, apart from the first two rul
 - Only the short and the long spelling are accepted, so `POSI` isn't.
 - Every declared parameter has to be given.
 - A blank line has no commands. A last semicolon is ignored, but `;;` is refused.
-- Spaces, tabs and CR are blanks, so a line ends in LF or CR LF, and never in CR alone.
+- CR is a blank, so a line ends in LF or CR LF, and never in CR alone.
 - An integer has no point, exponent or unit. There's no hexadecimal, `MIN`, `MAX`, NaN or infinity.
 - A number's declared limits may be infinite, but have to hold a finite number.
 - A number becomes the nearest double, after its unit is applied, so one that's too small becomes 0.

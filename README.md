@@ -115,7 +115,7 @@ Two more limits:
 - A line starts at the root. After a semicolon, a command starts in the branch that held the last
   keyword of the one before, or at the root if it begins with a colon.
 - A common command, such as `*RST`, can go anywhere, and doesn't change the branch.
-- Values follow a space, and are separated by commas.
+- Values follow a space, and are separated by commas. Only spaces, tabs and CR are blanks.
 
 | Parameter | Typed as |
 |-|-|
@@ -217,6 +217,7 @@ singly after a mismatch.
 **Only tested:**
 - What a number and its unit stand for, and that every finite double can be written. Both are compared
   with C's `strtod`.
+- That only a space, a tab or a CR is a blank between a number and its unit.
 - Which parts a range of numbers may have, and that it gives the same doubles as typing its points, none
   of them beyond its ends. Those are compared with `strtod` too.
 - That `write` uses no repeats, and that the grammar's repeat is the one described above. Generated lists

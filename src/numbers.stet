@@ -2,6 +2,7 @@
 import ./decimals { ExactDecimal, Exponent }
 import ./parameters { Unit }
 import ./problems { Problem }
+import ./syntax { blanks }
 
 const digits = ascii_set("0123456789")
 const digits_and_point = ascii_set("0123456789.")
@@ -31,7 +32,7 @@ fn Numeral.of(text: [u8]) -> Numeral {
   mantissa = text[..text.skip(after_sign(text, 0), digits_and_point)]
   rest = text[mantissa.size..]
   exponent = rest[..exponent_size(rest)]
-  Numeral { mantissa, exponent, unit_name: rest[exponent.size..].trim_start() }
+  Numeral { mantissa, exponent, unit_name: rest[exponent.size..].trim_start_chars(blanks) }
 }
 
 // Returns the typed exponent plus a unit's `power`, or none if that's too large for an Int.

@@ -21,7 +21,7 @@ pub spec fn Statement.phrase(self) -> Phrase {
 }
 
 // CR counts as a blank, so that a line can end in CR LF.
-const blanks = ascii_set(" \t\r")
+pub const blanks = ascii_set(" \t\r")
 const word_bytes = ascii_set_where(c => c is 'A'..='Z' | 'a'..='z' | '0'..='9' | '_')
 const digits = ascii_set("0123456789")
 const colon_or_star = ascii_set(":*")
