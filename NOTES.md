@@ -1,10 +1,7 @@
 # Notes
 
 ## Open questions about the spec
-- **Should a line's repeats be able to make more than 100,000 items?** The ticket for repeats limits them
-  only by the list's declared size. Then `(4000000000*0)` could ask for 32 GB, which breaks rule 11. So
-  repeats share the 100,000 points that a line's ranges may make, and `SCAN:FRAM (100001*0)` gives
-  `too_large` even if 1,000,000 were declared. Typing the items out still works.
+None.
 
 ## Rules that must always hold
 1. If any command in my line is invalid, none of the line is run.
