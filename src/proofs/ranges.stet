@@ -36,8 +36,8 @@ proof fn needs_no_units(text: [u8], units: List<Unit>) {
   require can_be_read(text, units), number_points(text, []).size > 0
   claim identical(number_points(text, units), number_points(text, []))
 
-  unfold number_points(text, units)
   prove NumberRange.read(text, []) returns _
+
   parts_need_no_units(text, units)
 }
 
