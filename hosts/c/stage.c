@@ -12,7 +12,7 @@
 #include "literals.h"
 #include "posline.h"
 
-enum { AXIS_COUNT = 3, MAX_POINTS = 1000, REPLY_LIMIT = 48, RECEIVE_LIMIT = 1 << 16 };
+enum { AXIS_COUNT = 3, MAX_POINTS = 1000, RECEIVE_LIMIT = 1 << 16 };
 enum { LINE_TIME_LIMIT_MS = 5000, CLOSING_TIME_LIMIT_MS = 5000 };
 
 #define AXES LIST(posline_IntRange, {.min = 1, .max = AXIS_COUNT})
@@ -64,6 +64,7 @@ static void send_batch(const posline_Tree *tree, posline_CommandSlice batch, int
 
 // Replies with the lines that would put every motor back as it is now.
 static void send_setup(const posline_Tree *tree) {
+  enum { SETUP_LINE_LIMIT = 48 };
   int64_t axes[2 * AXIS_COUNT];
   posline_Value values[2 * AXIS_COUNT];
   posline_Command batch[2 * AXIS_COUNT];
@@ -81,7 +82,7 @@ static void send_setup(const posline_Tree *tree) {
     };
   }
 
-  send_batch(tree, (posline_CommandSlice){batch, COUNT(batch)}, REPLY_LIMIT);
+  send_batch(tree, (posline_CommandSlice){batch, COUNT(batch)}, SETUP_LINE_LIMIT);
 }
 
 static void load_points(const double *points, size_t count) {
@@ -130,68 +131,27 @@ static int64_t now_ms(void) {
 }
 
 // Waits for something to read. Returns 1 if it came before the deadline, 0 if not, or -1 with errno.
-static int wait_for_input(int socket, int64_t deadline) {
+static int wait_for_input(int64_t deadline) {
   int64_t left = deadline - now_ms();
   if (left <= 0) return 0;
-  int ready = poll(&(struct pollfd){.fd = socket, .events = POLLIN}, 1, (int)left);
+  int ready = poll(&(struct pollfd){.fd = STDIN_FILENO, .events = POLLIN}, 1, (int)left);
   return now_ms() < deadline ? ready : 0;
 }
 
-// When the daemon has to be gone, or 0 while no line has cost the connection.
-static int64_t closing_deadline;
+// Why a connection ends. `serve` only finds that out, and `end_connection` does all that follows from it.
+typedef struct {
+  enum {
+    HUNG_UP,       // The sender's input ended between lines.
+    READ_FAILED,
+    LINE_DROPPED,  // A line never arrived whole.
+    LINE_REFUSED,  // The bytes after a refused line may be part of a binary value.
+  } cause;
+  const char *why;            // For the log, unless it's HUNG_UP.
+  posline_LineError refusal;  // For LINE_REFUSED.
+} Ending;
 
-static void stop_sending(int signal_number) {
-  (void)signal_number;
-  int saved = errno;
-  shutdown(STDOUT_FILENO, SHUT_WR);
-  errno = saved;
-}
-
-// Call this before sending the error for a line that costs the connection. If the sender never makes
-// room for that error on its socket, the alarm fails the write. A failed write mustn't cost the log.
-static void start_closing(void) {
-  closing_deadline = now_ms() + CLOSING_TIME_LIMIT_MS;
-  signal(SIGPIPE, SIG_IGN);
-  sigaction(SIGALRM, &(struct sigaction){.sa_handler = stop_sending, .sa_flags = SA_RESTART}, NULL);
-  alarm(CLOSING_TIME_LIMIT_MS / 1000);
-}
-
-// Closing a socket that has input unread, or that gets more, resets it and loses replies. So this ends
-// only the daemon's side, and then discards what comes until the sender hangs up. A pipe needs neither.
-static void finish_closing(int socket) {
-  if (shutdown(STDOUT_FILENO, SHUT_WR) != 0) return;
-
-  static uint8_t discarded[RECEIVE_LIMIT];
-  for (int ready; (ready = wait_for_input(socket, closing_deadline)) != 0;) {
-    ssize_t received = ready < 0 ? -1 : read(socket, discarded, sizeof discarded);
-    if (received == 0 || (received < 0 && errno != EINTR)) return;
-  }
-}
-
-// Tells the sender why a line that never arrived whole costs the connection, and returns `why`.
-static const char *drop_line(const char *why) {
-  start_closing();
-  printf("error: %s\n", why);
-  return why;
-}
-
-// Returns false if the bytes after this line may be part of a binary value, and so mustn't be run.
-static bool handle_line(const posline_Tree *tree, posline_Bytes line) {
-  posline_CommandListOrLineError commands = posline_parse(tree, line);
-  if (commands.kind == posline_CommandListOrLineError_failed) {
-    bool can_read_on = commands.failed.problem != posline_Problem_line_end_unknown;
-    if (!can_read_on) start_closing();
-    send_refusal(commands.failed);
-    return can_read_on;
-  }
-
-  for (size_t i = 0; i < commands.ok.size; i++) execute(tree, &commands.ok.data[i]);
-  posline_drop_CommandList(&commands.ok);
-  return true;
-}
-
-// Handles lines until the peer closes the connection. Returns what went wrong, or NULL.
-static const char *serve(const posline_Tree *tree, int socket) {
+// Runs and answers lines until the connection has to end.
+static Ending serve(const posline_Tree *tree) {
   static uint8_t buffer[RECEIVE_LIMIT];
   size_t size = 0;
   int64_t deadline = 0;  // For the unfinished line in the buffer, if there is one.
@@ -199,22 +159,32 @@ static const char *serve(const posline_Tree *tree, int socket) {
   // Dropping a full buffer and reading on could run the rest of a binary value as commands.
   while (size < sizeof buffer) {
     // Without a limit, a stray size such as `#3500` would swallow the next lines in silence.
-    int ready = size == 0 ? 1 : wait_for_input(socket, deadline);
-    if (ready == 0) return drop_line("a line was left unfinished");
+    int ready = size == 0 ? 1 : wait_for_input(deadline);
+    if (ready == 0) return (Ending){LINE_DROPPED, .why = "a line was left unfinished"};
 
-    ssize_t received = ready < 0 ? -1 : read(socket, buffer + size, sizeof buffer - size);
+    ssize_t received = ready < 0 ? -1 : read(STDIN_FILENO, buffer + size, sizeof buffer - size);
     if (received < 0 && errno == EINTR) continue;
-    if (received < 0) return strerror(errno);
+    if (received < 0) return (Ending){READ_FAILED, .why = strerror(errno)};
+    if (received == 0 && size == 0) return (Ending){.cause = HUNG_UP};
 
     // A line that was cut off isn't run, since its `POS 1` may be the start of `POS 15`.
-    if (received == 0) return size == 0 ? NULL : drop_line("the last line was cut off");
+    if (received == 0) return (Ending){LINE_DROPPED, .why = "the last line was cut off"};
     bool was_idle = size == 0;
     size += received;
 
     size_t done = 0;
     posline_IntOrNone line;
     while ((line = posline_line_size((posline_Bytes){buffer + done, size - done})).is_some) {
-      if (!handle_line(tree, (posline_Bytes){buffer + done, line.value})) return "the next line can't be found";
+      posline_CommandListOrLineError commands = posline_parse(tree, (posline_Bytes){buffer + done, line.value});
+      if (commands.kind == posline_CommandListOrLineError_ok) {
+        for (size_t i = 0; i < commands.ok.size; i++) execute(tree, &commands.ok.data[i]);
+        posline_drop_CommandList(&commands.ok);
+      } else if (commands.failed.problem == posline_Problem_line_end_unknown) {
+        return (Ending){LINE_REFUSED, .why = "the next line can't be found", .refusal = commands.failed};
+      } else {
+        send_refusal(commands.failed);
+      }
+
       done += line.value;
     }
 
@@ -226,7 +196,49 @@ static const char *serve(const posline_Tree *tree, int socket) {
     if (was_idle || done > 0) deadline = now_ms() + LINE_TIME_LIMIT_MS;
   }
 
-  return drop_line("a line is too long");
+  return (Ending){LINE_DROPPED, .why = "a line is too long"};
+}
+
+// Handles the alarm in `end_connection`, by failing any write that's still waiting on a socket.
+static void stop_sending(int signal_number) {
+  (void)signal_number;
+  int saved = errno;
+  shutdown(STDOUT_FILENO, SHUT_WR);
+  errno = saved;
+}
+
+// Ends the connection, and returns the daemon's exit code.
+static int end_connection(Ending ending) {
+  // In these two cases no line is at fault, and every reply has been sent.
+  if (ending.cause == HUNG_UP) return 0;
+  if (ending.cause == READ_FAILED) {
+    fprintf(stderr, "closing: %s\n", ending.why);
+    return 1;
+  }
+
+  // Start the clock before writing, since the sender may never make room for the error. It may also
+  // have gone, and a failed write mustn't cost the log.
+  int64_t deadline = now_ms() + CLOSING_TIME_LIMIT_MS;
+  signal(SIGPIPE, SIG_IGN);
+  sigaction(SIGALRM, &(struct sigaction){.sa_handler = stop_sending, .sa_flags = SA_RESTART}, NULL);
+  alarm(CLOSING_TIME_LIMIT_MS / 1000);
+
+  // Tell the sender why, after any replies that it's still owed, and then tell the log.
+  if (ending.cause == LINE_REFUSED) send_refusal(ending.refusal);
+  else printf("error: %s\n", ending.why);
+  fflush(stdout);
+  fprintf(stderr, "closing: %s\n", ending.why);
+
+  // Closing a socket that has input unread, or that gets more, resets it and loses replies. So end only
+  // the daemon's side, and discard what comes until the sender hangs up. A pipe needs neither.
+  bool is_socket = shutdown(STDOUT_FILENO, SHUT_WR) == 0;
+  for (int ready; is_socket && (ready = wait_for_input(deadline)) != 0;) {
+    static uint8_t discarded[RECEIVE_LIMIT];
+    ssize_t received = ready < 0 ? -1 : read(STDIN_FILENO, discarded, sizeof discarded);
+    if (received == 0 || (received < 0 && errno != EINTR)) break;
+  }
+
+  return 1;
 }
 
 int main(void) {
@@ -237,10 +249,7 @@ int main(void) {
     return 1;
   }
 
-  const char *problem = serve(&tree.ok, STDIN_FILENO);
-  fflush(stdout);
-  if (problem) fprintf(stderr, "closing: %s\n", problem);
-  if (closing_deadline) finish_closing(STDIN_FILENO);
+  int exit_code = end_connection(serve(&tree.ok));
   posline_drop_Tree(&tree.ok);
-  return problem ? 1 : 0;
+  return exit_code;
 }

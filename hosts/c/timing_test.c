@@ -9,6 +9,7 @@
 #include <stdio.h>
 #include <stdlib.h>
 #include <string.h>
+#include <sys/socket.h>
 #include <time.h>
 #include <unistd.h>
 
@@ -24,7 +25,7 @@ static struct Simulation {
   int64_t now;
   int64_t reply_time;  // How long the sender takes to accept each reply.
   bool oversleeps;     // Whether a wait outlasts its timeout, as when the daemon is suspended.
-  char replies[512];
+  char replies[512], log[64];
   int unsent_count;
 } sim;
 
@@ -83,16 +84,23 @@ void sim_fflush(void) {
   sim.unsent_count = 0;
 }
 
+// It fails, as it does on a pipe. connection_test.c tries real sockets.
+int sim_shutdown(void) { return -1; }
+
 #undef printf
+#undef fprintf
 #define read(socket, buffer, room) ((void)(socket), sim_read(buffer, room))
 #define poll sim_poll
 #define clock_gettime(clock, time) sim_clock_gettime(time)
 #define alarm(seconds) ((void)0)
+#define shutdown(socket, how) sim_shutdown()
 #define printf sim_printf
+#define fprintf(file, ...) snprintf(sim.log, sizeof sim.log, __VA_ARGS__)
 #define fflush(file) sim_fflush()
 #define main stage_main
 #include "stage.c"
 #undef main
+#undef fprintf
 
 static const struct Sample { const char *line, *reply; } samples[] = {
   {"\n", ""},
@@ -144,14 +152,18 @@ static bool try_a_sender(const posline_Tree *tree, int run) {
   }
 
   int64_t closes_at = is_late || free_at > sim.arrivals[sim.size] ? free_at : sim.arrivals[sim.size];
-  const char *reason = is_late ? "a line was left unfinished" : is_cut_off ? "the last line was cut off" : NULL;
-  const char *problem = serve(tree, STDIN_FILENO);
-  bool closes_rightly = (reason ? problem && !strcmp(problem, reason) : !problem) &&
-                        (is_late && sim.oversleeps ? sim.now >= closes_at : sim.now == closes_at);
+  const char *log = is_late      ? "closing: a line was left unfinished\n"
+                    : is_cut_off ? "closing: the last line was cut off\n"
+                                 : "";
+  Ending ending = serve(tree);
+  int64_t closed_at = sim.now;
+  int exit_code = end_connection(ending);
+  bool closes_rightly = !strcmp(sim.log, log) && exit_code == (is_late || is_cut_off) &&
+                        (is_late && sim.oversleeps ? closed_at >= closes_at : closed_at == closes_at);
   if (closes_rightly && !strcmp(sim.replies, expected)) return is_late;
 
-  fprintf(stderr, "FAILED: run %d\nsent:\n%s\nexpected:\n%sclosing at %lld\ngot:\n%sclosing at %lld: %s\n", run, sim.bytes,
-          expected, (long long)closes_at, sim.replies, (long long)sim.now, problem ? problem : "no problem");
+  fprintf(stderr, "FAILED: run %d\nsent:\n%s\nexpected:\n%sclosing at %lld\ngot:\n%sclosing at %lld, with exit code %d\n%s",
+          run, sim.bytes, expected, (long long)closes_at, sim.replies, (long long)closed_at, exit_code, sim.log);
   exit(1);
 }
 
