@@ -14,12 +14,10 @@
 #include <unistd.h>
 
 #include "literals.h"
+#include "testing.h"
 
 // Times are in milliseconds. The daemon is allowed 5 seconds, and AT_ONCE leaves room for a busy machine.
 enum { AT_ONCE = 2000, ALLOWED = 5000, SLACK = 1000 };
-
-#define EXPECT(condition) \
-  ((condition) ? (void)0 : (printf("FAILED at line %d, in %s: %s\n", __LINE__, talk_name, #condition), exit(1)))
 
 #define BAD_LINE "AXIS#1:POS 1\n"
 #define BAD_LINE_ERROR \
@@ -60,7 +58,6 @@ static struct Plan {
 } plan = {.ending = endings};
 
 static const char *stage_path;
-static char talk_name[160];
 
 // The sender's side of this talk's daemon.
 static struct { pid_t pid; int to, from, log; } stage;
@@ -72,16 +69,6 @@ static int64_t now_ms(void) {
 }
 
 static void sleep_ms(int time) { poll(NULL, 0, time); }
-
-// Returns `count` copies of `part`, between `start` and `end`. It lasts until the talk ends.
-static char *repeated(const char *start, const char *part, size_t count, const char *end) {
-  char *text = malloc(strlen(start) + strlen(part) * count + strlen(end) + 1);
-  EXPECT(text);
-  char *at = stpcpy(text, start);
-  for (size_t i = 0; i < count; i++) at = stpcpy(at, part);
-  strcpy(at, end);
-  return text;
-}
 
 static char *table(void) { return repeated("SCAN:TABL #44000", "x", 4000, "\n"); }
 
@@ -277,7 +264,7 @@ static void leave_no_room_for_the_error(void) {
 }
 
 static void start_talk(const char *name, void (*talk)(void)) {
-  snprintf(talk_name, sizeof talk_name, "%s (ending %zu, transport %d, %zu more lines, read after %d ms)", name,
+  snprintf(test_name, sizeof test_name, "%s (ending %zu, transport %d, %zu more lines, read after %d ms)", name,
            (size_t)(plan.ending - endings), plan.transport, plan.lines_after, plan.read_delay);
   pid_t pid = fork();
   EXPECT(pid >= 0);
@@ -288,6 +275,21 @@ static void start_talk(const char *name, void (*talk)(void)) {
 }
 
 #define START_TALK(talk) start_talk(#talk, talk)
+
+// Tries the plan's ending with more lines after it, if it can have any, and with a prompt and a late reader.
+static void start_talks_to_be_told_everything(void) {
+  // A million lines are more than a connection can hold, so they're only sent if the daemon takes them.
+  static const size_t line_counts[] = {0, 1, 1000000};
+  static const int read_delays[] = {0, ALLOWED - AT_ONCE};
+  for (size_t i = 0; i < COUNT(line_counts); i++) {
+    if (line_counts[i] > 0 && plan.ending->ends_input) continue;
+    for (size_t j = 0; j < COUNT(read_delays); j++) {
+      plan.lines_after = line_counts[i];
+      plan.read_delay = read_delays[j];
+      START_TALK(be_told_everything);
+    }
+  }
+}
 
 int main(int count, char **arguments) {
   EXPECT(count == 2);
@@ -300,19 +302,13 @@ int main(int count, char **arguments) {
   START_TALK(send_one_byte_too_many);
   START_TALK(flood);
 
-  // A million lines are more than a connection can hold, so they're only sent if the daemon takes them.
-  static const size_t line_counts[] = {0, 1, 1000000};
   for (size_t i = 0; i < COUNT(endings); i++) {
     for (Transport transport = 0; transport < TRANSPORT_COUNT; transport++) {
       plan = (struct Plan){.ending = &endings[i], .transport = transport};
       START_TALK(never_hang_up);
       if (transport != PIPES) START_TALK(leave_no_room_for_the_error);
       if (endings[i].ends_input) START_TALK(leave_before_the_error);
-      for (size_t n = 0; n < 2 * (endings[i].ends_input ? 1 : COUNT(line_counts)); n++) {
-        plan.lines_after = line_counts[n / 2];
-        plan.read_delay = n % 2 ? ALLOWED - AT_ONCE : 0;
-        START_TALK(be_told_everything);
-      }
+      start_talks_to_be_told_everything();
     }
   }
 

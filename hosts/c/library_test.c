@@ -7,9 +7,7 @@
 
 #include "literals.h"
 #include "posline.h"
-
-#define EXPECT(condition) \
-  ((condition) ? (void)0 : (printf("FAILED at line %d: %s\n", __LINE__, #condition), exit(1)))
+#include "testing.h"
 
 // Whether one of the library's texts or lists of bytes holds just this literal.
 #define HOLDS(list, literal) ((list).size == sizeof(literal) - 1 && !memcmp((list).data, literal, (list).size))
@@ -138,7 +136,7 @@ static void test_a_text_that_is_not_utf8_is_refused(void) {
 static void test_numbers_against_strtod(void) {
   uint64_t bits = 1;
   for (int i = 0; i < 200000; i++) {
-    bits = bits * 6364136223846793005u + 1442695040888963407u;
+    bits = next_random(bits);
     char mantissa[32], line[80], scaled[64];
     int exponent = (int)((bits >> 20) % 650) - 343;
     sprintf(mantissa, "%s%d.%llu", i % 3 ? "" : "-", i % 10, (unsigned long long)(bits >> i % 64));
@@ -161,7 +159,7 @@ static void test_numbers_against_strtod(void) {
 static void test_ranges_against_strtod(void) {
   uint64_t bits = 1;
   for (int i = 0; i < 20000; i++) {
-    bits = bits * 6364136223846793005u + 1442695040888963407u;
+    bits = next_random(bits);
     int power = i % 201 - 100, count = 8 + i % 13;
     long long first = (long long)(bits >> (15 + i % 47)) * (i % 3 ? 1 : -1), step = 1 + (bits >> (20 + i % 43));
     long long stride = i % 2 ? step : -step, last = first + (count - 1) * stride;
@@ -204,11 +202,8 @@ static void test_threads_share_a_tree(void) {
 
 // Expects that a line of `start`, `count` copies of `part` and then `end` is written back as it is.
 static void expect_long_line_reads_back(const char *start, const char *part, size_t count, const char *end) {
-  char *text = malloc(strlen(start) + strlen(part) * count + strlen(end) + 1);
-  EXPECT(text);
-  char *at = stpcpy(text, start);
-  for (size_t i = 0; i < count; i++) at = stpcpy(at, part);
-  posline_Bytes line = {(const uint8_t *)text, stpcpy(at, end) - text};
+  char *text = repeated(start, part, count, end);
+  posline_Bytes line = {(const uint8_t *)text, strlen(text)};
 
   posline_IntOrNone size = posline_line_size(line);
   EXPECT(size.is_some && (size_t)size.value == line.size);

@@ -5,11 +5,7 @@
 
 #include "literals.h"
 #include "posline.h"
-
-#define EXPECT(condition) \
-  ((condition) ? (void)0 : (printf("FAILED at line %d: %s\n", __LINE__, #condition), exit(1)))
-
-typedef struct { char bytes[1 << 20]; size_t size; } Buffer;
+#include "testing.h"
 
 // The tree has one command, with this name and at most this choice.
 static Buffer name, choice, line;
@@ -20,12 +16,6 @@ enum { FIXED_PART = 3000000 };
 static size_t figure(void) {
   size_t longest = name.size > choice.size ? name.size : choice.size;
   return (300 + 4 * longest) * line.size + FIXED_PART;
-}
-
-static void add(Buffer *buffer, const char *part, size_t count) {
-  size_t size = strlen(part);
-  EXPECT(buffer->size + size * count <= sizeof buffer->bytes);
-  for (size_t i = 0; i < count; i++, buffer->size += size) memcpy(buffer->bytes + buffer->size, part, size);
 }
 
 // Makes a tree whose one command is called `name`.
@@ -113,14 +103,6 @@ static size_t peak_memory(const posline_Tree *tree) {
   return most_held - before;
 }
 
-static size_t below(size_t limit) {
-  static uint64_t bits = 1;
-  bits = bits * 6364136223846793005u + 1442695040888963407u;
-  return (bits >> 33) % limit;
-}
-
-#define PICK(array) (array)[below(COUNT(array))]
-
 // Returns 0, or a number from 1 up to 2 to the `power`. A list of one more than that has just doubled.
 static size_t awkward_count(int power) { return below(3) == 0 ? 0 : (size_t)1 << below(power + 1); }
 
@@ -162,11 +144,11 @@ static bool try_a_tree_and_a_line(void) {
 
   struct Kind kind = PICK(kinds);
   size_t value_count = below(2) * (1 + awkward_count(4));
-  posline_Text chosen = {.data = choice.bytes};
+  posline_Text chosen;
   if (value_count > 0 && kind.parameter.kind == posline_Parameter_choice) {
     add(&choice, "C", 1);
     add(&choice, "c", awkward_count(12));
-    chosen.size = choice.size;
+    chosen = (posline_Text){.data = choice.bytes, .size = choice.size};
     kind.parameter.choice = (posline_TextList){.data = &chosen, .size = 1};
   }
 
@@ -207,19 +189,27 @@ static void test_any_tree_and_line(void) {
   EXPECT(accepted_count > run_count / 4 && accepted_count < run_count * 3 / 4);
 }
 
+// Adds a range or a repeat that makes `count` points.
+static void add_points(size_t count) {
+  static const char *const makers[] = {"%zu*1", "1:%zu:1", "1*1:%zu:1"};
+  char item[32];
+  sprintf(item, PICK(makers), count);
+  add(&line, item, 1);
+}
+
 // A short line makes all of its 100,000 points in two parts, each of which may grow a list.
 static void test_any_split_of_the_points(void) {
-  static const char *const makers[] = {"%zu*1", "1:%zu:1", "1*1:%zu:1"};
   static const char *const gaps[] = {",", ",1,", ",1);Z ("};
   name.size = choice.size = 0;
   add(&name, "Z", 1);
   posline_Tree tree = tree_with((posline_ParameterList)LIST(posline_Parameter, NUMBERS));
   for (int run = 0; run < 300; run++) {
     size_t first = below(2) ? 2 + below(99997) : 99998;
-    line.size = sprintf(line.bytes, "Z (");
-    line.size += sprintf(line.bytes + line.size, PICK(makers), first);
+    line.size = 0;
+    add(&line, "Z (", 1);
+    add_points(first);
     add(&line, PICK(gaps), 1);
-    line.size += sprintf(line.bytes + line.size, PICK(makers), 100000 - first);
+    add_points(100000 - first);
     add(&line, ",1)", 1);
     EXPECT(commands_within(figure(), &tree) > 0 && peak_memory(&tree) <= figure());
   }

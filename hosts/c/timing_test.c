@@ -14,6 +14,7 @@
 #include <unistd.h>
 
 #include "literals.h"
+#include "testing.h"
 
 // Times are in milliseconds.
 enum { ALLOWED = 5000, DAY = 86400000 };
@@ -28,14 +29,6 @@ static struct Simulation {
   char replies[512], log[64];
   int unsent_count;
 } sim;
-
-static size_t below(size_t limit) {
-  static uint64_t bits = 1;
-  bits = bits * 6364136223846793005u + 1442695040888963407u;
-  return (bits >> 33) % limit;
-}
-
-#define PICK(array) (array)[below(COUNT(array))]
 
 // Returns false if a signal interrupts the wait.
 static bool sleep_until(int64_t time) {
