@@ -97,7 +97,7 @@ line of 65,536 bytes can take 26.6 MB. The 3 MB is for ranges and repeats, howev
 and up to 1.6 MB of it stays with the commands until you free them.
 
 If the buffer has to be large, for binary values, call `posline_parse` inside `posline_TRY`, with a new
-`posline_Heap` that has a `limit`, and free the commands with the same heap. hosts/c/library_test.c
+`posline_Heap` that has a `limit`, and free the commands with the same heap. hosts/c/memory_test.c
 shows how.
 
 **Older receivers refuse ranges,** and `posline_write` uses one wherever it's shorter, so even the list

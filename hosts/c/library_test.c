@@ -1,5 +1,4 @@
 // Tests the library as C sees it: every kind of value, each failure, threads, and large inputs.
-#include <math.h>
 #include <pthread.h>
 #include <stdio.h>
 #include <stdlib.h>
@@ -7,36 +6,11 @@
 
 #include "literals.h"
 #include "posline.h"
+#include "test_tree.h"
 #include "testing.h"
 
 // Whether one of the library's texts or lists of bytes holds just this literal.
 #define HOLDS(list, literal) ((list).size == sizeof(literal) - 1 && !memcmp((list).data, literal, (list).size))
-#define BYTES(literal) ((posline_Bytes){(const uint8_t *)literal, sizeof(literal) - 1})
-
-#define ANY_INTEGER {.min = INT64_MIN, .max = INT64_MAX}
-#define ANY_LENGTH {.min = -INFINITY, .max = INFINITY, .units = LIST(posline_Unit, {TEXT("um"), -3})}
-#define BINARY {.kind = posline_Parameter_binary, .binary = UINT32_MAX}
-#define NUMBERS {.kind = posline_Parameter_numbers, .numbers = {ANY_LENGTH, UINT32_MAX}}
-
-static const posline_Declaration declarations[] = {
-  {
-    .name = TEXT("SLOT#:EVERything"),
-    .numbers = LIST(posline_IntRange, {.min = 0, .max = 9}),
-    .parameters = LIST(posline_Parameter,
-                       {.kind = posline_Parameter_integer, .integer = ANY_INTEGER},
-                       {.kind = posline_Parameter_number, .number = ANY_LENGTH},
-                       {.kind = posline_Parameter_boolean},
-                       {.kind = posline_Parameter_choice, .choice = LIST(posline_Text, TEXT("FLY"), TEXT("STEPwise"))},
-                       {.kind = posline_Parameter_text, .text = 20},
-                       BINARY,
-                       {.kind = posline_Parameter_integers, .integers = {ANY_INTEGER, 2}},
-                       NUMBERS),
-  },
-  {.name = TEXT("SCAN:STOP")},
-  {.name = TEXT("SCAN:TABLe"), .parameters = LIST(posline_Parameter, BINARY)},
-  {.name = TEXT("SCAN:POINts"), .parameters = LIST(posline_Parameter, NUMBERS)},
-  {.name = TEXT("SCAN:NAME"), .parameters = LIST(posline_Parameter, {.kind = posline_Parameter_text, .text = 20})},
-};
 
 static posline_Tree tree;
 
@@ -229,69 +203,8 @@ static void test_large_inputs(void) {
   expect_long_line_reads_back("SCAN:TABL #850000000", "\n;'#\"", 10000000, "\n");
 }
 
-static void test_a_heap_limit_stops_only_the_line_that_passes_it(void) {
-  static uint8_t flood[1 << 20];
-  for (size_t i = 0; i < sizeof flood; i++) flood[i] = "A;"[i % 2];
-
-  posline_CommandListOrLineError commands;
-  posline_Heap heap = {.limit = 4 * sizeof flood};
-  EXPECT(posline_TRY(&heap, commands = posline_parse(&tree, (posline_Bytes){flood, sizeof flood})) == posline_OUT_OF_MEMORY);
-
-  // A binary value of the same size fits, and the tree is unharmed.
-  int prefix_size = sprintf((char *)flood, "SCAN:TABL #71000000");
-  posline_Bytes upload = {flood, prefix_size + 1000000};
-  heap = (posline_Heap){.limit = 4 * sizeof flood};
-  EXPECT(posline_TRY(&heap, commands = posline_parse(&tree, upload)) == posline_RETURNED);
-  EXPECT(commands.kind == posline_CommandListOrLineError_ok && commands.ok.data[0].values.data[0].binary.size == 1000000);
-  EXPECT(posline_TRY(&heap, posline_drop_CommandList(&commands.ok)) == posline_RETURNED);
-}
-
-// Parses a line within `limit` bytes of memory, and returns whether it was accepted.
-static bool is_accepted_within(size_t limit, posline_Bytes line) {
-  static posline_CommandListOrLineError commands;
-  posline_Heap heap = {.limit = limit};
-  EXPECT(posline_TRY(&heap, commands = posline_parse(&tree, line)) == posline_RETURNED);
-  if (commands.kind == posline_CommandListOrLineError_failed) {
-    EXPECT(commands.failed.problem == posline_Problem_too_large);
-    return false;
-  }
-
-  EXPECT(posline_TRY(&heap, posline_drop_CommandList(&commands.ok)) == posline_RETURNED);
-  return true;
-}
-
-static void test_a_short_line_takes_little_memory(void) {
-  size_t most = 3000000, tiny = 10000;
-  EXPECT(is_accepted_within(most, BYTES("SCAN:POIN (1:100000:1,0)")));
-  EXPECT(is_accepted_within(most, BYTES("SCAN:POIN (1:49999:1,0,1:50001:1)")));
-  EXPECT(is_accepted_within(most, BYTES("SCAN:POIN (1:66000:1,0,1:34000:1)")));
-  EXPECT(!is_accepted_within(most, BYTES("SCAN:POIN (1:100000:1);POIN (1:100000:1);POIN (1:100000:1)")));
-
-  // A range that passes the line's limit or its list's is refused before any of it is built.
-  EXPECT(!is_accepted_within(tiny, BYTES("SCAN:POIN (0:999999999999999:1)")));
-  EXPECT(!is_accepted_within(tiny, BYTES("SLOT1:EVER 0,0,0,FLY,'',#10,(1:100000),()")));
-}
-
-static void test_repeats_take_no_more_memory_than_ranges(void) {
-  size_t most = 3000000, tiny = 10000;
-  EXPECT(is_accepted_within(most, BYTES("SCAN:POIN (100000*0,0)")));
-  EXPECT(is_accepted_within(most, BYTES("SCAN:POIN (1*1:100000:1,0)")));
-  EXPECT(is_accepted_within(most, BYTES("SCAN:POIN (2*1:50000:1,0)")));
-  EXPECT(is_accepted_within(most, BYTES("SCAN:POIN (99998*0,0,2*0)")));
-  EXPECT(is_accepted_within(most, BYTES("SCAN:POIN (66000*0,0,1*1:34000:1)")));
-  EXPECT(!is_accepted_within(most, BYTES("SCAN:POIN (100000*0);POIN (100000*0);POIN (100000*0)")));
-
-  // A repeat that passes either limit is refused before even its range is built.
-  EXPECT(!is_accepted_within(tiny, BYTES("SCAN:POIN (4000000000*0)")));
-  EXPECT(!is_accepted_within(tiny, BYTES("SCAN:POIN (2*1:60000:1)")));
-  EXPECT(!is_accepted_within(tiny, BYTES("SLOT1:EVER 0,0,0,FLY,'',#10,(100000*0),()")));
-  EXPECT(!is_accepted_within(tiny, BYTES("SLOT1:EVER 0,0,0,FLY,'',#10,(2*1:50000),()")));
-}
-
 int main(void) {
-  posline_TreeOrTreeError made = posline_Tree_new((posline_DeclarationSlice){declarations, COUNT(declarations)});
-  EXPECT(made.kind == posline_TreeOrTreeError_ok);
-  tree = made.ok;
+  tree = new_test_tree();
 
   test_every_kind_of_value();
   test_failures();
@@ -301,8 +214,5 @@ int main(void) {
   test_ranges_against_strtod();
   test_threads_share_a_tree();
   test_large_inputs();
-  test_a_heap_limit_stops_only_the_line_that_passes_it();
-  test_a_short_line_takes_little_memory();
-  test_repeats_take_no_more_memory_than_ranges();
   posline_drop_Tree(&tree);
 }
