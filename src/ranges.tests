@@ -216,7 +216,3 @@ test "there are no ranges outside a list" {
   expect parse(stage_tree(), "AXIS4:ROT 1:3") fails LineError { problem: :wrong_type, .. }
   expect parse(stage_tree(), "AXIS1:POS 1:3:1") fails LineError { problem: :unknown_unit, .. }
 }
-
-test "the new problem comes after the others, whose numbers C callers know" {
-  expect Int(Problem.unwritable_number) == 12 and Int(Problem.bad_range) == 13
-}

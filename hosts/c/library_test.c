@@ -67,6 +67,34 @@ static void test_failures(void) {
   EXPECT(lines.failed.problem == posline_Problem_unknown_command && lines.failed.command == 1);
 }
 
+// A caller may have stored these numbers, or have been compiled with them.
+static void test_each_problem_keeps_its_number(void) {
+  EXPECT(posline_Problem_bad_syntax == 0);
+  EXPECT(posline_Problem_unknown_command == 1);
+  EXPECT(posline_Problem_bad_keyword_number == 2);
+  EXPECT(posline_Problem_wrong_value_count == 3);
+  EXPECT(posline_Problem_wrong_type == 4);
+  EXPECT(posline_Problem_out_of_range == 5);
+  EXPECT(posline_Problem_unknown_unit == 6);
+  EXPECT(posline_Problem_unknown_choice == 7);
+  EXPECT(posline_Problem_bad_text == 8);
+  EXPECT(posline_Problem_too_large == 9);
+  EXPECT(posline_Problem_over_line_limit == 10);
+  EXPECT(posline_Problem_line_end_unknown == 11);
+  EXPECT(posline_Problem_unwritable_number == 12);
+  EXPECT(posline_Problem_bad_range == 13);
+  EXPECT(posline_Problem_bad_repeat == 14);
+
+  EXPECT(posline_TreeProblem_bad_name == 0);
+  EXPECT(posline_TreeProblem_clashing_keywords == 1);
+  EXPECT(posline_TreeProblem_declared_twice == 2);
+  EXPECT(posline_TreeProblem_bad_numbers == 3);
+  EXPECT(posline_TreeProblem_empty_range == 4);
+  EXPECT(posline_TreeProblem_bad_units == 5);
+  EXPECT(posline_TreeProblem_bad_choices == 6);
+  EXPECT(posline_TreeProblem_clashing_choices == 7);
+}
+
 static bool is_refused(const posline_Tree *stage, posline_Bytes line, posline_Problem problem, int64_t offset,
                        posline_Problem found) {
   posline_CommandListOrLineError result = posline_parse(stage, line);
@@ -208,6 +236,7 @@ int main(void) {
 
   test_every_kind_of_value();
   test_failures();
+  test_each_problem_keeps_its_number();
   test_a_refusal_says_what_was_found();
   test_a_text_that_is_not_utf8_is_refused();
   test_numbers_against_strtod();
