@@ -1,7 +1,7 @@
 import random
 import ../posline { parse }
 import ./problems { LineError, Problem }
-import ./stage { position, scan_setting, stage_tree, velocity }
+import ./stage { position, scan_setting, stage_refusal, stage_tree, velocity }
 import ./tree { Declaration }
 import ./typist { expect_identical, random_parameter, random_value }
 
@@ -57,12 +57,7 @@ test "every way to type a value reads as that value" (seed: u64) {
   }
 }
 
-fn refusal(line: [u8]) -> (Problem, Size)? {
-  _ = parse(stage_tree(), line) catch error { return (error.problem, error.offset) }
-  none
-}
-
-test refusal {
+test stage_refusal {
   "AXIS1:POSI 1"             => (:unknown_command, 0)
   "AXIS1"                    => (:unknown_command, 0)
   "AXIS1:VEL?"               => (:unknown_command, 0)
@@ -101,12 +96,12 @@ test refusal {
 
 test "a refused line only costs the connection if a text may hide a binary value" {
   harmless = each("'sample #15'", "'a, #3'", "'a;B #11x'", "'#11x'", "#13#19", "#16';#19'")
-  expect refusal("SCAN:NAMF {harmless}\n") == (:unknown_command, 0)
+  expect stage_refusal("SCAN:NAMF {harmless}\n") == (:unknown_command, 0)
 
   doubtful = each("'a;B #12x'", "'a, #12x'", "'#12x'")
-  expect refusal("SCAN:NAMF {doubtful}\n") == (:line_end_unknown, 0)
-  expect refusal("GO;:SCAN:NAME {doubtful}\n") == (:line_end_unknown, 0)
-  expect refusal("SCAN:NAME {doubtful}\n") is none
+  expect stage_refusal("SCAN:NAMF {doubtful}\n") == (:line_end_unknown, 0)
+  expect stage_refusal("GO;:SCAN:NAME {doubtful}\n") == (:line_end_unknown, 0)
+  expect stage_refusal("SCAN:NAME {doubtful}\n") is none
 }
 
 test "every kind of mistake is still named when its line costs the connection" {
@@ -138,7 +133,7 @@ test "a form feed after a number isn't a blank" {
     "SCAN:POIN (0:1:0.5~)",
     "SCAN:POIN (2*1~)",
   )
-  expect refusal(line.bytes.replace("~", [0x0c])) == (:unknown_unit, 10)
+  expect stage_refusal(line.bytes.replace("~", [0x0c])) == (:unknown_unit, 10)
   expect parse(stage_tree(), "AXIS1:POS 2 \t\rum") == [position(1, 0.002)]
 }
 
@@ -180,5 +175,5 @@ test "only a space, a tab or a CR is a blank, wherever one may go" {
 }
 
 test "a text has to be UTF-8" {
-  expect refusal(concat(["SCAN:NAME '", [0xff], "'"])) == (:bad_text, 10)
+  expect stage_refusal(concat(["SCAN:NAME '", [0xff], "'"])) == (:bad_text, 10)
 }

@@ -2,14 +2,9 @@ import random { Rng }
 import ../posline { parse }
 import ./parameters { IntRange, IntegerList }
 import ./problems { LineError }
-import ./stage { scan_setting, scan_tree, stage_tree }
+import ./stage { frames, scan_refusal, scan_setting, scan_tree, stage_tree }
 import ./tree { Declaration, Tree }
 import ./typist { blanks, expect_identical, pick, zeros }
-
-fn frames(list: Str) -> List<Int> {
-  :integers(items) = parse(scan_tree(), "SCAN:FRAM {list}")[0].values[0] else panic("integers")
-  items
-}
 
 test frames {
   "(3:1,5:5,10:20:5)"                           => [3, 2, 1, 5, 10, 15, 20]
@@ -40,7 +35,7 @@ fn expect_same(line: Str, typed_out: Str) {
 // Expects a range whose step is typed to give `points`, or to be refused if that's only one.
 fn expect_points(header: Str, range: Str, points: [Text]) {
   if points.size == 1 {
-    expect refusal("{header} ({range})") == (:bad_range, 10)
+    expect scan_refusal("{header} ({range})") == (:bad_range, 10)
   } else {
     expect_same("{header} ({range})", "{header} ({points.join(",")})")
   }
@@ -105,19 +100,14 @@ test "a range of numbers gives what its points give when they're typed" (seed: u
   }
 }
 
-fn refusal(line: Str) -> (Problem, Size)? {
-  _ = parse(scan_tree(), line) catch error { return (error.problem, error.offset) }
-  none
-}
-
 test "a malformed range of integers is refused" {
   item = each("1:4:2", "1:3:0", "3:1:-1", "5:5:0", ":", "1:", ":1", "1: :1", "1:2:", "1:2:1:1")
-  expect refusal("SCAN:FRAM (7,{item})") == (:bad_range, 10)
+  expect scan_refusal("SCAN:FRAM (7,{item})") == (:bad_range, 10)
 }
 
 test "a malformed range of numbers is refused" {
   item = each("0:1:0.3", "0:1:0", "1:0:-0.5", "0:1", "0::1", "1:1:-0", "0:1:1:1", "0:1:1:", "::")
-  expect refusal("SCAN:POIN ({item})") == (:bad_range, 10)
+  expect scan_refusal("SCAN:POIN ({item})") == (:bad_range, 10)
 }
 
 test "a range in MATLAB's order isn't taken for a scan of one point" {
@@ -129,7 +119,7 @@ test "a range in MATLAB's order isn't taken for a scan of one point" {
     "SCAN:FRAM (1:1:10)",
     "SCAN:FRAM (5:5:1)",
   )
-  expect refusal(line) == (:bad_range, 10)
+  expect scan_refusal(line) == (:bad_range, 10)
 }
 
 test "any other range is taken as typed" {
@@ -141,7 +131,7 @@ test "any other range is taken as typed" {
 
 test "either all three parts have a unit or none has" {
   (a, b, c) = (each("", "mm"), each("", "mm"), each("", "mm"))
-  expect refusal("SCAN:POIN (0{a}:1{b}:1{c})")
+  expect scan_refusal("SCAN:POIN (0{a}:1{b}:1{c})")
     == if a == b and b == c { none } else { some((Problem.bad_range, 10)) }
 }
 
@@ -159,10 +149,10 @@ test "parts that are too fine, too large or too far apart in size are refused" {
     "1e-99999999999999999999:1:1",
     "0:1:1.00000000000000000000001",
   )
-  expect refusal("SCAN:SAMP ({item})") == (:bad_range, 10)
+  expect scan_refusal("SCAN:SAMP ({item})") == (:bad_range, 10)
 }
 
-test refusal {
+test scan_refusal {
   "SCAN:POIN (0:0.5:100um)"                              => (:bad_range, 10)
   "SCAN:POIN (0:51:1)"                                   => (:out_of_range, 10)
   "SCAN:POIN (-51:0:1)"                                  => (:out_of_range, 10)

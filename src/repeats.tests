@@ -1,13 +1,8 @@
 import random { Rng }
 import ../posline { parse }
 import ./problems { LineError }
-import ./stage { scan_setting, scan_tree, stage_tree }
+import ./stage { frames, scan_refusal, scan_setting, scan_tree, stage_tree }
 import ./typist { blanks, expect_identical, pick, zeros }
-
-fn frames(list: Str) -> List<Int> {
-  :integers(items) = parse(scan_tree(), "SCAN:FRAM {list}")[0].values[0] else panic("integers")
-  items
-}
 
 test frames {
   "(2*3:1,9,03*-7)"               => [3, 2, 1, 3, 2, 1, 9, -7, -7, -7]
@@ -66,22 +61,17 @@ test "a repeat gives what its item gives when it's typed that many times" (seed:
   }
 }
 
-fn refusal(line: Str) -> (Problem, Size)? {
-  _ = parse(scan_tree(), line) catch error { return (error.problem, error.offset) }
-  none
-}
-
 test "a malformed repeat of integers is refused" {
   item = each("0*1", "00*1", "-2*1", "+2*1", "1 2*1", "1e1*1", "*", "*1", "2* ", "2**1", "2*1*")
-  expect refusal("SCAN:FRAM (7,{item})") == (:bad_repeat, 10)
+  expect scan_refusal("SCAN:FRAM (7,{item})") == (:bad_repeat, 10)
 }
 
 test "a malformed repeat of numbers is refused" {
   item = each("0*1", "-2*1", "+2*1", "0.5*3", "2mm*1", "*1", "2*", "2*2*1", "0:4:1*2")
-  expect refusal("SCAN:POIN ({item})") == (:bad_repeat, 10)
+  expect scan_refusal("SCAN:POIN ({item})") == (:bad_repeat, 10)
 }
 
-test refusal {
+test scan_refusal {
   "SCAN:POIN (2*51)"                  => (:out_of_range, 10)
   "SCAN:POIN (2*1kg)"                 => (:unknown_unit, 10)
   "SCAN:POIN (2*0:1:0.3)"             => (:bad_range, 10)
@@ -121,12 +111,13 @@ test "a line's repeats and ranges share its 100,000 points, whatever sizes were 
     ("GRID (60000*0),(2*0:20000:1)", 20),
     ("SAMP (100000*0);FRAM (1:1)", 26),
   )
-  expect refusal("SCAN:{line}") == offset.map(at => (Problem.too_large, at))
+  expect scan_refusal("SCAN:{line}") == offset.map(at => (Problem.too_large, at))
 }
 
 test "a huge count doesn't wrap around" {
   count = each("4294967297", "4611686018427387904", "18446744073709551617", "9".repeat(400))
-  expect refusal("SCAN:{each("FRAM", "SAMP")} ({count}*{each("0", "1:4:1")})") == (:too_large, 10)
+  expect scan_refusal("SCAN:{each("FRAM", "SAMP")} ({count}*{each("0", "1:4:1")})")
+    == (:too_large, 10)
 }
 
 test "there are no repeats outside a list" {

@@ -1,20 +1,23 @@
-// The tree that the tests share, with every kind of name and of parameter.
+// The trees that the tests share, and helpers that use them.
+import ../posline { parse }
 import ./commands { Command }
 import ./parameters { IntRange, IntegerList, NumberList, Parameter, Quantity, Unit, Value }
+import ./problems { Problem }
 import ./tree { Declaration, Tree }
 
+pub const millimeters = Quantity {
+  min: -50.0,
+  max: 50.0,
+  units: [Unit { name: "mm", power: 0 }, Unit { name: "um", power: -3 }],
+}
+
+const any_number = Quantity { min: -F64.infinity(), max: F64.infinity() }
+const any_integer = IntRange { min: Int.min_value(), max: Int.max_value() }
+const no_limit = u32.max_value()
+
+// It has every kind of name and of parameter.
 pub fn stage_tree() -> Tree {
   axes = IntRange { min: 1, max: 4 }
-  millimeters = Quantity {
-    min: -50.0,
-    max: 50.0,
-    units: [Unit { name: "mm", power: 0 }, Unit { name: "um", power: -3 }],
-  }
-
-  any_number = Quantity { min: -F64.infinity(), max: F64.infinity() }
-  any_integer = IntRange { min: Int.min_value(), max: Int.max_value() }
-  no_limit = u32.max_value()
-
   Tree.new([
     Declaration { name: "*RST" },
     Declaration { name: "*IDN?" },
@@ -54,12 +57,6 @@ pub fn stage_tree() -> Tree {
 
 // The commands that ranges and repeats are tried on.
 pub fn scan_tree() -> Tree {
-  millimeters = Quantity {
-    min: -50.0,
-    max: 50.0,
-    units: [Unit { name: "mm", power: 0 }, Unit { name: "um", power: -3 }],
-  }
-
   energy = Quantity {
     min: 5000.0,
     max: 30000.0,
@@ -72,10 +69,9 @@ pub fn scan_tree() -> Tree {
     units: [Unit { name: "s", power: 0 }, Unit { name: "ms", power: -3 }],
   }
 
-  any_number = Quantity { ..millimeters, min: -F64.infinity(), max: F64.infinity() }
-  any_integer = IntRange { min: Int.min_value(), max: Int.max_value() }
-  frames = Parameter.integers(IntegerList { item: any_integer, max_count: 1_000_000 })
-  samples = Parameter.numbers(NumberList { item: any_number, max_count: u32.max_value() })
+  any_length = Quantity { ..any_number, units: millimeters.units }
+  indexes = Parameter.integers(IntegerList { item: any_integer, max_count: 1_000_000 })
+  samples = Parameter.numbers(NumberList { item: any_length, max_count: no_limit })
 
   Tree.new([
     Declaration {
@@ -90,16 +86,16 @@ pub fn scan_tree() -> Tree {
       name: "SCAN:DWELl",
       parameters: [:numbers(NumberList { item: seconds, max_count: 1000 })],
     },
-    Declaration { name: "SCAN:FRAMes", parameters: [frames] },
+    Declaration { name: "SCAN:FRAMes", parameters: [indexes] },
     Declaration { name: "SCAN:SAMPles", parameters: [samples] },
-    Declaration { name: "SCAN:GRID", parameters: [frames, samples] },
+    Declaration { name: "SCAN:GRID", parameters: [indexes, samples] },
   ]) catch _ {
     panic("the tests' tree is valid")
   }
 }
 
-pub fn position(axis: Int, millimeters: F64) -> Command {
-  Command { name: "AXIS#:POSition", numbers: [axis], values: [:number(millimeters)] }
+pub fn position(axis: Int, distance: F64) -> Command {
+  Command { name: "AXIS#:POSition", numbers: [axis], values: [:number(distance)] }
 }
 
 pub fn velocity(axis: Int, speed: F64) -> Command {
@@ -109,3 +105,19 @@ pub fn velocity(axis: Int, speed: F64) -> Command {
 pub fn scan_setting(keyword: Str, value: Value) -> Command {
   Command { name: "SCAN:{keyword}", values: [value] }
 }
+
+// Returns the items that a typed list of integers stands for.
+pub fn frames(list: Str) -> List<Int> {
+  :integers(items) = parse(scan_tree(), "SCAN:FRAM {list}")[0].values[0] else panic("integers")
+  items
+}
+
+// Returns the problem and its offset, or none if the line is accepted.
+pub fn refusal(tree: Tree, line: [u8]) -> (Problem, Size)? {
+  _ = parse(tree, line) catch error { return (error.problem, error.offset) }
+  none
+}
+
+pub fn stage_refusal(line: [u8]) -> (Problem, Size)? { refusal(stage_tree(), line) }
+
+pub fn scan_refusal(line: [u8]) -> (Problem, Size)? { refusal(scan_tree(), line) }
