@@ -1,14 +1,11 @@
-// Lists of integers and of numbers, whose items may be ranges and repeats.
+// Reads lists of integers and of numbers, whose items may be ranges and repeats.
 part proofs/lists
 
 import ./grammar
-import ./numbers { can_be_read, integer_in, number_text, read_integer, read_number, written_bytes }
+import ./numbers { can_be_read, integer_in, read_integer, read_number }
 import ./parameters { IntegerList, NumberList, Parameter, Unit, Value }
 import ./problems { Problem }
-import ./ranges {
-  Stretch, integer_points, integer_stretch, number_points, number_stretch, read_integer_range,
-  read_number_range,
-}
+import ./ranges { integer_points, number_points, read_integer_range, read_number_range }
 import ./repeats { Repeat }
 import ./syntax { is_range, is_repeat, is_single }
 
@@ -156,51 +153,5 @@ pub spec fn item_count(value: Value) -> Int {
     :integers(items) => items.size
     :numbers(items) => items.size
     else => 0
-  }
-}
-
-// Appends a list whose items are spelled as `texts`, and returns how many points its ranges make.
-pub fn write_list(edit out: List<u8>, list: Value, texts: [Text], with_ranges: Bool) -> Size {
-  proved require spellings(texts) == item_texts(list)
-  claim out == old out + "(" + pieces(list, with_ranges, 0).join(",") + ")"
-  claim result == written_points(list, with_ranges)
-
-  out.push('(')
-  var at = 0, points = 0
-  spec var done: List<[u8]> = []
-  while at < texts.size {
-    invariant 0 <= points <= at <= texts.size and (at == 0) == done.is_empty()
-    invariant out == old out + "(" + done.join(",")
-    invariant done + pieces(list, with_ranges, at) == pieces(list, with_ranges, 0)
-    invariant points == at - single_count(done)
-
-    prove texts[at..].size == item_texts(list)[at..].size
-    if at > 0 { out.push(',') }
-    if with_ranges
-        and stretch_at(list, at) is some(stretch)
-        and stretch.text.size < texts[at..at + stretch.count].join(",").size {
-      out.extend(stretch.text)
-      spec done = done + [stretch.text.bytes]
-      at += stretch.count
-      points += stretch.count
-    } else {
-      out.extend(texts[at])
-      spec done = done + [texts[at].bytes]
-      at += 1
-    }
-  }
-
-  out.push(')')
-  points
-}
-
-fn stretch_at(list: Value, at: Size) -> Stretch? {
-  proved require at <= item_count(list)
-  claim if result is some(stretch) { stretch.is_within(item_count(list) - at) }
-
-  match list {
-    :integers(items) => integer_stretch(items[at..])
-    :numbers(items) => number_stretch(items[at..])
-    else => none
   }
 }

@@ -1,11 +1,9 @@
-// A range, such as `0:5:0.01`, which stands in a list for its points.
+// Reads a range, such as `0:5:0.01`, which stands in a list for its points.
 part proofs/ranges
 
-import ./decimals { ExactDecimal, Exponent, common_power, is_allowed_multiple }
+import ./decimals { Exponent, common_power }
 import ./grammar
-import ./numbers {
-  can_be_read, has_unit, integer_in, number_text, read_exact, read_integer, written_bytes,
-}
+import ./numbers { can_be_read, has_unit, integer_in, read_exact, read_integer, written_bytes }
 import ./parameters { Unit }
 import ./problems { Problem }
 import ./syntax { range_parts }
@@ -20,7 +18,7 @@ data Range { first: Int, last: Int, step: Int }
 data NumberRange { multiples: Range, power: Exponent }
 
 // The next three say what a range stands for, for the claims. One that isn't valid has no points.
-spec fn points_between(first: Int, last: Int, step: Int) -> [Int] {
+pub spec fn points_between(first: Int, last: Int, step: Int) -> [Int] {
   opaque
 
   claim every point in result { min(first, last) <= point <= max(first, last) }
@@ -143,101 +141,4 @@ fn NumberRange.read(text: [u8], units: [Unit]) -> NumberRange fails Problem {
 
   multiples.check_step_is_taken()
   NumberRange { multiples, power }
-}
-
-// A range as it's written, and how many of a list's items it stands for.
-pub data Stretch { text: Text, count: Size }
-
-// Whether this is a range for some of the first `size` items, with nothing that would end it early.
-pub spec fn Stretch.is_within(self, size: Int) -> Bool {
-  0 < @count <= size
-    and grammar.is_range(@text)
-    and every byte in @text.bytes { byte == ':' or written_bytes.has(byte) }
-}
-
-// A range is never shorter than two items, since it spells both of them.
-const min_stretch = 3
-
-// Returns the range that gives the most of the first `items`, if that's enough to matter.
-pub fn integer_stretch(items: [Int]) -> Stretch? {
-  claim if result is some(stretch) {
-    stretch.is_within(items.size) and integer_points(stretch.text) == items[..stretch.count]
-  }
-
-  if items.size < min_stretch { return none }
-  stride = i128(items[1]) - items[0]
-  if stride == 0 { return none }
-
-  var count = 2
-  while count < items.size and i128(items[count]) - items[count - 1] == stride {
-    invariant every n in 0..count { items[n] == items[0] + n * stride }
-
-    count += 1
-  }
-
-  if count < min_stretch { return none }
-
-  ends = "{items[0]}:{items[count - 1]}"
-  step = Int(stride.abs())
-  text = if step == 1 { ends } else { "{ends}:{step}" }
-  proof integer_range_reads_back(text, items[0], items[count - 1], step)
-  proof even_items_are_points(items[..count], stride)
-  Stretch { text, count }
-}
-
-// Does the same for numbers, which the range has to give bit for bit.
-pub fn number_stretch(items: [F64]) -> Stretch? {
-  claim if result is some(stretch) { stretch.is_within(items.size) }
-  claim if result is some(stretch) {
-    every units: List<Unit> {
-      identical(number_points(stretch.text, units), items[..stretch.count])
-    }
-  }
-
-  (range, count) = try NumberRange.longest(items)
-  first = try number_text(items[0])
-  last = try number_text(items[count - 1])
-  step = try number_text(F64.from_decimal(range.multiples.step, range.power))
-  text = "{first}:{last}:{step}"
-
-  // Nothing is proved of std's conversions, so the text is tried, as a single number's is.
-  points = read_number_range(text, [], count) catch _ { return none }
-  if points.size != count or any i in 0..count { points[i].bits() != items[i].bits() } {
-    return none
-  }
-
-  prove every units: List<Unit> {
-    identical(number_points(text, units), number_points(text, []))
-  } by {
-    needs_no_units(text, units)
-  }
-
-  Stretch { text, count }
-}
-
-// A point has at most 15 digits, so its double is written as just those. That makes the first two
-// items settle the only range that could give them.
-fn NumberRange.longest(items: [F64]) -> (NumberRange, Size)? {
-  claim if result is some((_, count)) { 0 < count <= items.size }
-
-  if items.size < min_stretch { return none }
-  exact = [try ExactDecimal.of(items[0]), try ExactDecimal.of(items[1])]
-  power = try common_power(exact)
-  first = try exact[0].multiple_of(power)
-  stride = (try exact[1].multiple_of(power)) - first
-  if stride == 0 { return none }
-
-  var next = first, count = 0
-  while count < items.size
-      and is_allowed_multiple(next)
-      and F64.from_decimal(next, power).bits() == items[count].bits() {
-    next += stride
-    count += 1
-  }
-
-  if count < min_stretch { return none }
-  (
-    NumberRange { multiples: Range { first, last: next - stride, step: stride.abs() }, power },
-    count,
-  )
 }

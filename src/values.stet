@@ -3,10 +3,10 @@ part proofs/repeats, proofs/values
 
 import ./grammar { fits }
 import ./keywords
-import ./lists {
-  integers_in, integers_read_back, is_bare, item_count, number_bytes, numbers_in, numbers_read_back,
-  pieces, read_integers, read_numbers, single_count, write_list, written_points,
+import ./list_writer {
+  integers_read_back, is_bare, number_bytes, numbers_read_back, pieces, write_list, written_points,
 }
+import ./lists { integers_in, item_count, numbers_in, read_integers, read_numbers, single_count }
 import ./numbers { number_text, read_integer, read_number, reads_as, written_bytes }
 import ./parameters { Parameter, Value, permits }
 import ./problems { Problem }

@@ -4,7 +4,7 @@ part proofs/writer
 import ./branch { Header, Word, branch_after }
 import ./commands { Command }
 import ./grammar { Phrase, fits }
-import ./lists { written_points }
+import ./list_writer { written_points }
 import ./parameters { Parameter, Value, permits }
 import ./parser {
   implied_path, inherited, is_meant, is_starred, line_points, means, command_points, value_points,

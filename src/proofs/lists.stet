@@ -1,4 +1,4 @@
-// Why a list that fits is never refused, and why a written list reads back.
+// Why a list that fits is never refused.
 part of lists
 
 // A valid list has at least the items, and the points of ranges and repeats, that its start has.
@@ -15,125 +15,4 @@ proof fn leaves_room<T: Exact>(typed: [[u8]], index: Int, meaning: fn([u8]) -> [
     == single_count(typed[..index])
       + Int(grammar.is_single(typed[index]))
       + single_count(typed[index + 1..])
-}
-
-// ## What `write_list` appends
-
-pub spec fn number_bytes(x: F64) -> [u8] {
-  if number_text(x) is some(text) { text.bytes } else { [] }
-}
-
-spec fn spellings(texts: [Text]) -> [[u8]] { texts.map(text => text.bytes) }
-
-spec fn item_texts(list: Value) -> [[u8]] {
-  claim result.size == item_count(list)
-
-  match list {
-    :integers(items) => items.map(n => signed_decimal(n))
-    :numbers(items) => items.map(x => number_bytes(x))
-    else => []
-  }
-}
-
-// The single items and the ranges that are written for the items from `at` on.
-pub spec fn pieces(list: Value, with_ranges: Bool, at: Int) -> [[u8]] {
-  decreases item_count(list) - at
-
-  if at < 0 or at >= item_count(list) { return [] }
-  if with_ranges
-      and stretch_at(list, at) is some(stretch)
-      and stretch.text.size < item_texts(list)[at..at + stretch.count].join(",").size {
-    [stretch.text.bytes] + pieces(list, with_ranges, at + stretch.count)
-  } else {
-    [item_texts(list)[at]] + pieces(list, with_ranges, at + 1)
-  }
-}
-
-pub spec fn written_points(value: Value, with_ranges: Bool) -> Int {
-  opaque
-
-  claim 0 <= result <= item_count(value) and (with_ranges or result == 0) by {
-    counts_singles(value, with_ranges, 0)
-  }
-
-  item_count(value) - single_count(pieces(value, with_ranges, 0))
-}
-
-proof fn counts_singles(list: Value, with_ranges: Bool, at: Int) {
-  require 0 <= at <= item_count(list)
-  decreases item_count(list) - at
-  claim pieces(list, with_ranges, at).size <= item_count(list) - at
-  claim with_ranges or single_count(pieces(list, with_ranges, at)) == item_count(list) - at
-
-  if at < item_count(list) {
-    item_is_single(list, at)
-    counts_singles(list, with_ranges, at + 1)
-    if stretch_at(list, at) is some(stretch) {
-      counts_singles(list, with_ranges, at + stretch.count)
-    }
-  }
-}
-
-proof fn item_is_single(list: Value, at: Int) {
-  require 0 <= at < item_count(list)
-  claim every byte in item_texts(list)[at] { written_bytes.has(byte) }
-  claim grammar.is_single(item_texts(list)[at])
-}
-
-// ## Reading it back
-
-pub spec fn is_bare(word: [u8]) -> Bool {
-  word.size > 0 and every byte in word {
-    not grammar.punctuation.has(byte) and not grammar.blanks.has(byte)
-  }
-}
-
-pub proof fn integers_read_back(list: Value, items: List<Int>, with_ranges: Bool, at: Int) {
-  require list is :integers(all) and all == items, 0 <= at <= items.size
-  decreases items.size - at
-  claim every piece in pieces(list, with_ranges, at) {
-    is_bare(piece) and integers_in(piece).size > 0
-  }
-
-  claim pieces(list, with_ranges, at).flat_map(piece => integers_in(piece)) == items[at..]
-
-  if at < items.size {
-    item_is_single(list, at)
-    prove integers_in(signed_decimal(items[at])) == [items[at]]
-    integers_read_back(list, items, with_ranges, at + 1)
-    if stretch_at(list, at) is some(stretch) {
-      prove integers_in(stretch.text) == items[at..at + stretch.count]
-      integers_read_back(list, items, with_ranges, at + stretch.count)
-    }
-  }
-}
-
-pub proof fn numbers_read_back(
-  list: Value,
-  items: List<F64>,
-  units: List<Unit>,
-  with_ranges: Bool,
-  at: Int,
-) {
-  require list is :numbers(all) and identical(all, items), 0 <= at <= items.size
-  require every x in items { number_text(x) is not none }
-  decreases items.size - at
-  claim every piece in pieces(list, with_ranges, at) {
-    is_bare(piece) and numbers_in(piece, units).size > 0
-  }
-
-  claim identical(
-    pieces(list, with_ranges, at).flat_map(piece => numbers_in(piece, units)),
-    items[at..],
-  )
-
-  if at < items.size {
-    item_is_single(list, at)
-    prove identical(numbers_in(number_bytes(items[at]), units), [items[at]])
-    numbers_read_back(list, items, units, with_ranges, at + 1)
-    if stretch_at(list, at) is some(stretch) {
-      prove identical(numbers_in(stretch.text, units), items[at..at + stretch.count])
-      numbers_read_back(list, items, units, with_ranges, at + stretch.count)
-    }
-  }
 }

@@ -1,7 +1,7 @@
-// Why a written range stands for the items that it replaces.
+// What certain ranges stand for. The proof that a written list reads back needs these.
 part of ranges
 
-proof fn integer_range_reads_back(text: [u8], first: Int, last: Int, step: Int) {
+pub proof fn integer_range_reads_back(text: [u8], first: Int, last: Int, step: Int) {
   require every n in [first, last, step] { Int.min_value() <= n <= Int.max_value() }
   require first != last
   require text
@@ -25,14 +25,14 @@ proof fn is_a_part(n: Int) {
   claim parsed_int(signed_decimal(n)) == n
 }
 
-proof fn even_items_are_points(items: [Int], stride: i128) {
+pub proof fn even_items_are_points(items: [Int], stride: i128) {
   require items.size > 0, stride != 0
   require every n in 0..items.size { items[n] == items[0] + n * stride }
   claim points_between(items[0], items[items.size - 1], max(stride, -stride)) == items
 }
 
 // A range that can be read with no units has none, so it means the same for every parameter.
-proof fn needs_no_units(text: [u8], units: List<Unit>) {
+pub proof fn needs_no_units(text: [u8], units: List<Unit>) {
   require can_be_read(text, units), number_points(text, []).size > 0
   claim identical(number_points(text, units), number_points(text, []))
 
