@@ -6,17 +6,25 @@ import ./grammar
 import ./lists { integers_in, item_count, numbers_in, single_count }
 import ./numbers { number_text, written_bytes }
 import ./parameters { Unit, Value }
+import ./problems { Problem }
 import ./ranges {
   even_items_are_points, integer_points, integer_range_reads_back, needs_no_units, number_points,
   read_number_range,
 }
 
-// Appends a list whose items are spelled as `texts`, and returns how many points its ranges make.
-pub fn write_list(edit out: List<u8>, list: Value, texts: [Text], with_ranges: Bool) -> Size {
-  proved require spellings(texts) == item_texts(list)
-  claim out == old out + "(" + pieces(list, with_ranges, 0).join(",") + ")"
-  claim result == written_points(list, with_ranges)
+// Appends a list, and returns how many points its ranges make.
+pub fn write_list(edit out: List<u8>, list: Value, with_ranges: Bool) -> Size fails Problem {
+  claim if succeeds {
+    out == old out + "(" + pieces(list, with_ranges, 0).join(",") + ")"
+  }
 
+  claim if succeeds {
+    result == written_points(list, with_ranges) and has_exact_items(list)
+  }
+
+  claim if fails problem { problem == :unwritable_number and not has_exact_items(list) }
+
+  texts = spell_items(list)
   out.push('(')
   var at = 0, points = 0
   spec var done: List<[u8]> = []
@@ -44,6 +52,21 @@ pub fn write_list(edit out: List<u8>, list: Value, texts: [Text], with_ranges: B
 
   out.push(')')
   points
+}
+
+// Returns each item as it's written singly.
+fn spell_items(list: Value) -> List<Text> fails Problem {
+  claim if succeeds {
+    spellings(result) == item_texts(list) and has_exact_items(list)
+  }
+
+  claim if fails problem { problem == :unwritable_number and not has_exact_items(list) }
+
+  match list {
+    :integers(items) => items.map(n => "{n}")
+    :numbers(items) => items.map(x => number_text(x) else fail Problem.unwritable_number)
+    else => []
+  }
 }
 
 fn stretch_at(list: Value, at: Size) -> Stretch? {

@@ -4,7 +4,8 @@ part proofs/repeats, proofs/values
 import ./grammar { fits }
 import ./keywords
 import ./list_writer {
-  integers_read_back, is_bare, number_bytes, numbers_read_back, pieces, write_list, written_points,
+  has_exact_items, integers_read_back, is_bare, number_bytes, numbers_read_back, pieces, write_list,
+  written_points,
 }
 import ./lists { integers_in, item_count, numbers_in, read_integers, read_numbers, single_count }
 import ./numbers { number_text, read_integer, read_number, reads_as, written_bytes }
@@ -112,11 +113,7 @@ pub fn write_value(edit out: List<u8>, value: Value, with_ranges: Bool) -> Size 
       out.extend("#{size.size}{size}")
       out.extend(bytes)
     }
-    :integers(items) => return write_list(edit out, value, items.map(n => "{n}"), with_ranges)
-    :numbers(items) => {
-      texts = items.map(x => number_text(x) else fail Problem.unwritable_number)
-      return write_list(edit out, value, texts, with_ranges)
-    }
+    :integers(_) | :numbers(_) => return write_list(edit out, value, with_ranges)
   }
 
   0
@@ -137,9 +134,5 @@ fn quoted(text: [u8]) -> List<u8> {
 
 // Whether `number_text` has a text for each number in `value`.
 pub spec fn has_exact_text(value: Value) -> Bool {
-  match value {
-    :number(x) => number_text(x) is not none
-    :numbers(items) => every x in items { number_text(x) is not none }
-    else => true
-  }
+  if value is :number(x) { number_text(x) is not none } else { has_exact_items(value) }
 }

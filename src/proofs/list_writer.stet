@@ -7,6 +7,12 @@ pub spec fn number_bytes(x: F64) -> [u8] {
   if number_text(x) is some(text) { text.bytes } else { [] }
 }
 
+// Whether `number_text` has a text for each number in `list`.
+pub spec fn has_exact_items(list: Value) -> Bool {
+  :numbers(items) = list else return true
+  every x in items { number_text(x) is not none }
+}
+
 spec fn spellings(texts: [Text]) -> [[u8]] { texts.map(text => text.bytes) }
 
 spec fn item_texts(list: Value) -> [[u8]] {
