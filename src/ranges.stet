@@ -62,9 +62,10 @@ spec fn nearest(multiple: Int, power: Exponent) -> F64 {
   }
 }
 
-// A typed step between equal ends is probably in MATLAB's order, as in `0.5:0.5:5`.
-fn Range.check_step_is_taken(self) fails Problem {
-  if @first == @last { fail :bad_range }
+// A typed step between equal ends is refused. It's probably in MATLAB's order, as in `0.5:0.5:5`.
+fn Range.with_typed_step(first: Int, last: Int, step: Int) -> Range fails Problem {
+  if first == last { fail :bad_range }
+  Range { first, last, step }
 }
 
 // Fails, before it builds anything, if there are more than `room` points.
@@ -99,13 +100,22 @@ pub fn read_integer_range(text: [u8], room: Int) -> List<Int> fails Problem {
   // Whoever types a step means to take it, and so never gets a scan of one point.
   claim if succeeds and grammar.range_parts(text).size == 3 { result.size >= 2 }
 
-  parts = range_parts(text)
-  if parts.size is not 2..=3 or parts.any(part => part.is_empty()) { fail :bad_range }
+  Range.read(text).points(room)
+}
 
-  step = if parts.size == 3 { read_integer(parts[2]) } else { 1 }
-  range = Range { first: read_integer(parts[0]), last: read_integer(parts[1]), step }
-  if parts.size == 3 { range.check_step_is_taken() }
-  range.points(room)
+fn Range.read(text: [u8]) -> Range fails Problem {
+  parts = range_parts(text)
+  if parts.any(part => part.is_empty()) { fail :bad_range }
+
+  match parts {
+    [first, last] => Range { first: read_integer(first), last: read_integer(last), step: 1 }
+    [first, last, typed_step] => {
+      // If several parts are invalid, it's the step's problem that's reported.
+      step = read_integer(typed_step)
+      Range.with_typed_step(read_integer(first), read_integer(last), step)
+    }
+    else => fail :bad_range
+  }
 }
 
 // Returns the points of `first:last:step`, if there are at most `room`. Each is rounded only once.
@@ -133,12 +143,11 @@ fn NumberRange.read(text: [u8], units: [Unit]) -> NumberRange fails Problem {
   if has_unit(first) != has_unit(step) or has_unit(last) != has_unit(step) { fail :bad_range }
 
   power = common_power(exact) else fail :bad_range
-  multiples = Range {
+  multiples = Range.with_typed_step(
     first: exact[0].multiple_of(power) else fail :bad_range,
     last: exact[1].multiple_of(power) else fail :bad_range,
     step: exact[2].multiple_of(power) else fail :bad_range,
-  }
+  )
 
-  multiples.check_step_is_taken()
   NumberRange { multiples, power }
 }
