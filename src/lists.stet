@@ -59,7 +59,7 @@ pub fn read_integers(typed: [[u8]], list: IntegerList, edit room: Size) -> List<
     succeeds
   }
 
-  claim if fails problem { problem is not :bad_syntax | :line_end_unknown }
+  claim if fails problem { problem.suits_well_formed_line() }
 
   var items = List<Int>()
   items.reserve(typed.size)
@@ -86,7 +86,7 @@ fn expand_integers(text: [u8], room: Int) -> List<Int> fails Problem {
   proved require not grammar.is_single(text) and room < Size.largest()
   claim succeeds == (0 < integers_in(text).size <= room)
   claim if succeeds { result == integers_in(text) }
-  claim if fails problem { problem is not :bad_syntax | :line_end_unknown }
+  claim if fails problem { problem.suits_well_formed_line() }
 
   if not is_repeat(text) { return read_integer_range(text, room) }
 
@@ -109,7 +109,7 @@ pub fn read_numbers(typed: [[u8]], list: NumberList, edit room: Size) -> List<F6
     succeeds
   }
 
-  claim if fails problem { problem is not :bad_syntax | :line_end_unknown }
+  claim if fails problem { problem.suits_well_formed_line() }
 
   var items = List<F64>()
   items.reserve(typed.size)
@@ -136,7 +136,7 @@ fn expand_numbers(text: [u8], units: [Unit], room: Int) -> List<F64> fails Probl
   proved require not grammar.is_single(text) and room < Size.largest()
   claim succeeds == (0 < numbers_in(text, units).size <= room)
   claim if succeeds { identical(result, numbers_in(text, units)) }
-  claim if fails problem { problem is not :bad_syntax | :line_end_unknown }
+  claim if fails problem { problem.suits_well_formed_line() }
 
   if not is_repeat(text) { return read_number_range(text, units, room) }
 

@@ -72,7 +72,7 @@ pub fn read_number(text: [u8], units: [Unit]) -> F64 fails Problem {
 // Returns a part of a range with no rounding, once its unit has been applied. It fails as
 // `read_number` does, or with `bad_range` if it has more digits or exponent than any range allows.
 pub fn read_exact(text: [u8], units: [Unit]) -> ExactDecimal fails Problem {
-  claim if fails problem { problem is not :bad_syntax | :line_end_unknown }
+  claim if fails problem { problem.suits_well_formed_line() }
 
   _ = read_number(text, units)
 

@@ -55,7 +55,7 @@ fn Quantity.has(self, x: F64) -> Bool { x.is_finite() and @min <= x <= @max }
 // Fails unless the value has this parameter's type, and is within its limits.
 pub fn Parameter.check(self, value: Value) fails Problem {
   claim succeeds == permits(self, value)
-  claim if fails problem { problem is not :bad_syntax | :line_end_unknown }
+  claim if fails problem { problem.suits_well_formed_line() }
 
   match (self, value) {
     (:integer(range), :integer(n)) => if not range.has(n) { fail :out_of_range }

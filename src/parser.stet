@@ -27,7 +27,7 @@ pub fn read_command(tree: Tree, path: [Word], statement: Statement, edit room: S
     }
   }
 
-  claim if fails mistake { mistake.problem is not :bad_syntax | :line_end_unknown }
+  claim if fails mistake { mistake.problem.suits_well_formed_line() }
 
   offset = statement.offset
   numbers = path.filter_map(word => word.number)

@@ -22,6 +22,13 @@ pub table Problem    | wording: Str {
 // Returns a phrase to show to whoever sent the command.
 export fn Problem.message(self) -> Str { @wording }
 
+// Whether this may be what's found wrong with a well-formed line. `bad_syntax` would send its
+// sender looking for the wrong kind of mistake, and `line_end_unknown` isn't a mistake, but what
+// one costs. Each function that reads part of such a line claims this, so that `parse` can.
+pub spec fn Problem.suits_well_formed_line(self) -> Bool {
+  self is not :bad_syntax | :line_end_unknown
+}
+
 // `offset` counts the bytes before the command, the value or the byte that's at fault. `found` is
 // what's wrong there, and is never `line_end_unknown`. `problem` is the same as `found`, unless
 // it's `line_end_unknown`.

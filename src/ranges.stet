@@ -95,7 +95,7 @@ fn Range.points(self, room: Int) -> List<Int> fails Problem {
 pub fn read_integer_range(text: [u8], room: Int) -> List<Int> fails Problem {
   claim succeeds == (0 < integer_points(text).size <= room)
   claim if succeeds { result == integer_points(text) }
-  claim if fails problem { problem is not :bad_syntax | :line_end_unknown }
+  claim if fails problem { problem.suits_well_formed_line() }
 
   // Whoever types a step means to take it, and so never gets a scan of one point.
   claim if succeeds and grammar.range_parts(text).size == 3 { result.size >= 2 }
@@ -122,7 +122,7 @@ fn Range.read(text: [u8]) -> Range fails Problem {
 pub fn read_number_range(text: [u8], units: [Unit], room: Int) -> List<F64> fails Problem {
   claim succeeds == (0 < number_points(text, units).size <= room)
   claim if succeeds { identical(result, number_points(text, units)) }
-  claim if fails problem { problem is not :bad_syntax | :line_end_unknown }
+  claim if fails problem { problem.suits_well_formed_line() }
 
   // These always have a step, so the same goes for all of them.
   claim if succeeds { result.size >= 2 }
@@ -133,7 +133,7 @@ pub fn read_number_range(text: [u8], units: [Unit], room: Int) -> List<F64> fail
 
 fn NumberRange.read(text: [u8], units: [Unit]) -> NumberRange fails Problem {
   claim if succeeds { result.multiples.first != result.multiples.last }
-  claim if fails problem { problem is not :bad_syntax | :line_end_unknown }
+  claim if fails problem { problem.suits_well_formed_line() }
 
   [first, last, step] = range_parts(text) else fail :bad_range
   if first.is_empty() or last.is_empty() or step.is_empty() { fail :bad_range }

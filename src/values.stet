@@ -63,7 +63,7 @@ pub fn read_value(token: Token, parameter: Parameter, edit room: Size) -> Value 
     }
   }
 
-  claim if fails problem { problem is not :bad_syntax | :line_end_unknown }
+  claim if fails problem { problem.suits_well_formed_line() }
 
   value: Value = match (parameter, token) {
     (:integer(_), :bare(text)) => :integer(read_integer(text))
