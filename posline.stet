@@ -78,14 +78,14 @@ export fn parse(tree: Tree, line: [u8]) -> List<Command> fails LineError {
   }
 
   spec phrases = statements.map(each => each.phrase())
-  var commands = List<Command>(), branch = List<Word>(), room: Size = max_range_points
+  var commands = List<Command>(), branch = List<Word>(), line_room: Size = max_range_points
   for index, statement in statements {
     invariant commands.size == index and branch == inherited(phrases, index)
     invariant every done in 0..index {
       is_meant(tree, implied_path(phrases, done), phrases[done], commands[done])
     }
 
-    invariant room == 100_000 - line_points(phrases, commands, index)
+    invariant line_room == 100_000 - line_points(phrases, commands, index)
     invariant every meant: List<Command> {
       if means(tree, line, meant) { identical(commands, meant[..index]) }
     }
@@ -97,12 +97,14 @@ export fn parse(tree: Tree, line: [u8]) -> List<Command> fails LineError {
     }
 
     prove every meant: List<Command> {
-      if means(tree, line, meant) { command_points(statement.phrase(), meant[index]) <= room }
+      if means(tree, line, meant) {
+        command_points(statement.phrase(), meant[index]) <= line_room
+      }
     } by {
       line_points_grow(phrases, commands, meant, index, phrases.size)
     }
 
-    command = read_command(tree, path, statement, edit room) catch mistake {
+    command = read_command(tree, path, statement, edit line_room) catch mistake {
       is_end_unknown =
         statements.any(each => each.arguments.any(typed => may_hide_binary(typed.token)))
       fail mistake.refusal(is_end_unknown)

@@ -3,9 +3,9 @@ part proofs/list_writer
 
 import ./decimals { ExactDecimal, common_power, is_allowed_multiple }
 import ./grammar
-import ./lists { integers_in, item_count, numbers_in, single_count }
+import ./lists { item_count, single_count, values_in }
 import ./numbers { number_text, written_bytes }
-import ./parameters { Unit, Value }
+import ./parameters { IntegerList, NumberList, Unit, Value }
 import ./problems { Problem }
 import ./ranges {
   even_items_are_points, integer_points, integer_range_reads_back, needs_no_units, number_points,

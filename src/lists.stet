@@ -3,77 +3,117 @@ part proofs/lists
 
 import ./grammar
 import ./numbers { can_be_read, integer_in, read_integer, read_number }
-import ./parameters { IntegerList, NumberList, Parameter, Unit, Value }
+import ./parameters { IntegerList, NumberList, Value }
 import ./problems { Problem }
 import ./ranges { integer_points, number_points, read_integer_range, read_number_range }
 import ./repeats { Repeat }
 import ./syntax { is_range, is_repeat, is_single }
 
+// All that differs between a declared list of integers and one of numbers.
+pub trait ListKind {
+  type Item: Copy
+
+  // What a single value and a range stand for, for the claims. One that isn't valid has no values.
+  spec single_values(self, text: [u8]) -> [Self.Item]
+  spec range_values(self, text: [u8]) -> [Self.Item]
+
+  declared_size(self) -> Int
+  read_single(self, text: [u8]) -> Self.Item fails Problem
+  read_range(self, text: [u8], max_points: Int) -> List<Self.Item> fails Problem
+}
+
+pub IntegerList is ListKind {
+  Item = Int
+
+  spec fn single_values(self, text: [u8]) -> [Int] {
+    if integer_in(text) is some(n) { [n] } else { [] }
+  }
+
+  spec fn range_values(self, text: [u8]) -> [Int] { integer_points(text) }
+
+  fn declared_size(self) -> Int { @max_count }
+
+  fn read_single(self, text: [u8]) -> Int { read_integer(text) }
+
+  fn read_range(self, text: [u8], max_points: Int) -> List<Int> {
+    read_integer_range(text, max_points)
+  }
+}
+
+pub NumberList is ListKind {
+  Item = F64
+
+  spec fn single_values(self, text: [u8]) -> [F64] {
+    if can_be_read(text, @item.units) and read_number(text, @item.units) returns x {
+      [x]
+    } else {
+      []
+    }
+  }
+
+  spec fn range_values(self, text: [u8]) -> [F64] { number_points(text, @item.units) }
+
+  fn declared_size(self) -> Int { @max_count }
+
+  fn read_single(self, text: [u8]) -> F64 { read_number(text, @item.units) }
+
+  fn read_range(self, text: [u8], max_points: Int) -> List<F64> {
+    read_number_range(text, @item.units, max_points)
+  }
+}
+
 // What one item of a list stands for. One that isn't valid stands for nothing.
-pub spec fn integers_in(item: [u8]) -> [Int] {
+pub spec fn values_in<Kind: ListKind>(list: Kind, item: [u8]) -> [Kind.Item] {
   opaque
 
   claim not grammar.is_single(item) or result.size <= 1
 
-  if not grammar.is_repeat(item) { return integers_once(item) }
+  if not grammar.is_repeat(item) { return values_once(list, item) }
   (count, repeated) = grammar.repeat(item) else return []
-  integers_once(repeated).repeat(count)
+  values_once(list, repeated).repeat(count)
 }
 
 // The same for a single value or a range.
-spec fn integers_once(item: [u8]) -> [Int] {
-  if grammar.is_range(item) { return integer_points(item) }
-  if integer_in(item) is some(n) { [n] } else { [] }
-}
-
-pub spec fn numbers_in(item: [u8], units: [Unit]) -> [F64] {
-  opaque
-
-  claim not grammar.is_single(item) or result.size <= 1
-
-  if not grammar.is_repeat(item) { return numbers_once(item, units) }
-  (count, repeated) = grammar.repeat(item) else return []
-  numbers_once(repeated, units).repeat(count)
-}
-
-spec fn numbers_once(item: [u8], units: [Unit]) -> [F64] {
-  if grammar.is_range(item) { return number_points(item, units) }
-  if can_be_read(item, units) and read_number(item, units) returns x { [x] } else { [] }
+spec fn values_once<Kind: ListKind>(list: Kind, item: [u8]) -> [Kind.Item] {
+  if grammar.is_range(item) { list.range_values(item) } else { list.single_values(item) }
 }
 
 // How many of a list's items are neither ranges nor repeats.
 pub spec fn single_count(typed: [[u8]]) -> Int { typed.count(item => grammar.is_single(item)) }
 
-// `room` is how many more points the line's ranges and repeats may make.
-pub fn read_integers(typed: [[u8]], list: IntegerList, edit room: Size) -> List<Int> fails Problem {
-  spec meant = typed.flat_map(text => integers_in(text))
-  spec is_valid = every text in typed { integers_in(text).size > 0 }
+// `line_room` is how many more points the line's ranges and repeats may make.
+pub fn read_list<Kind: ListKind>(typed: [[u8]], list: Kind, edit line_room: Size) -> List<Kind.Item>
+    fails Problem {
+  spec meant = typed.flat_map(text => values_in(list, text))
+  spec is_valid = every text in typed { values_in(list, text).size > 0 }
   claim if succeeds { is_valid and identical(result, meant) }
   claim if succeeds {
-    room == old room - (result.size - single_count(typed)) and room <= old room
+    line_room == old line_room - (result.size - single_count(typed)) and line_room <= old line_room
   }
 
   claim if is_valid
-      and meant.size <= list.max_count
-      and meant.size - single_count(typed) <= old room {
+      and meant.size <= list.declared_size()
+      and meant.size - single_count(typed) <= old line_room {
     succeeds
   }
 
   claim if fails problem { problem.suits_well_formed_line() }
 
-  var items = List<Int>()
+  var items = List<Kind.Item>()
   items.reserve(typed.size)
   for index, text in typed {
-    invariant identical(items, typed[..index].flat_map(each => integers_in(each)))
-    invariant every done in 0..index { integers_in(typed[done]).size > 0 }
-    invariant room == old room - (items.size - single_count(typed[..index])) and room <= old room
+    invariant identical(items, typed[..index].flat_map(each => values_in(list, each)))
+    invariant every done in 0..index { values_in(list, typed[done]).size > 0 }
+    invariant line_room == old line_room - (items.size - single_count(typed[..index]))
+      and line_room <= old line_room
 
-    proof leaves_room(typed, index, each => integers_in(each))
+    proof leaves_room(typed, index, each => values_in(list, each))
     if is_single(text) {
-      items.push(read_integer(text))
+      items.push(list.read_single(text))
     } else {
-      points = expand_integers(text, min(room, Int(list.max_count) - items.size))
-      room -= points.size
+      list_room = list.declared_size() - items.size
+      points = expand(text, list, max_points: min(line_room, list_room))
+      line_room -= points.size
       items.append(points)
     }
   }
@@ -81,71 +121,22 @@ pub fn read_integers(typed: [[u8]], list: IntegerList, edit room: Size) -> List<
   items
 }
 
-// Returns what a range or a repeat makes, if that's at most `room` integers.
-fn expand_integers(text: [u8], room: Int) -> List<Int> fails Problem {
-  proved require not grammar.is_single(text) and room < Size.largest()
-  claim succeeds == (0 < integers_in(text).size <= room)
-  claim if succeeds { result == integers_in(text) }
+// Returns the points that a range or a repeat makes, if there are at most `max_points`.
+fn expand<Kind: ListKind>(text: [u8], list: Kind, max_points: Int) -> List<Kind.Item>
+    fails Problem {
+  proved require not grammar.is_single(text) and max_points < Size.largest()
+  claim succeeds == (0 < values_in(list, text).size <= max_points)
+  claim if succeeds { identical(result, values_in(list, text)) }
   claim if fails problem { problem.suits_well_formed_line() }
 
-  if not is_repeat(text) { return read_integer_range(text, room) }
-
-  repeat = Repeat.read(text)
-  if not is_range(repeat.item) { return repeat.expand([read_integer(repeat.item)], room) }
-  repeat.expand(read_integer_range(repeat.item, room / repeat.count), room)
-}
-
-pub fn read_numbers(typed: [[u8]], list: NumberList, edit room: Size) -> List<F64> fails Problem {
-  spec meant = typed.flat_map(text => numbers_in(text, list.item.units))
-  spec is_valid = every text in typed { numbers_in(text, list.item.units).size > 0 }
-  claim if succeeds { is_valid and identical(result, meant) }
-  claim if succeeds {
-    room == old room - (result.size - single_count(typed)) and room <= old room
-  }
-
-  claim if is_valid
-      and meant.size <= list.max_count
-      and meant.size - single_count(typed) <= old room {
-    succeeds
-  }
-
-  claim if fails problem { problem.suits_well_formed_line() }
-
-  var items = List<F64>()
-  items.reserve(typed.size)
-  for index, text in typed {
-    invariant identical(items, typed[..index].flat_map(each => numbers_in(each, list.item.units)))
-    invariant every done in 0..index { numbers_in(typed[done], list.item.units).size > 0 }
-    invariant room == old room - (items.size - single_count(typed[..index])) and room <= old room
-
-    proof leaves_room(typed, index, each => numbers_in(each, list.item.units))
-    if is_single(text) {
-      items.push(read_number(text, list.item.units))
-    } else {
-      points = expand_numbers(text, list.item.units, min(room, Int(list.max_count) - items.size))
-      room -= points.size
-      items.append(points)
-    }
-  }
-
-  items
-}
-
-// Returns what a range or a repeat makes, if that's at most `room` numbers.
-fn expand_numbers(text: [u8], units: [Unit], room: Int) -> List<F64> fails Problem {
-  proved require not grammar.is_single(text) and room < Size.largest()
-  claim succeeds == (0 < numbers_in(text, units).size <= room)
-  claim if succeeds { identical(result, numbers_in(text, units)) }
-  claim if fails problem { problem.suits_well_formed_line() }
-
-  if not is_repeat(text) { return read_number_range(text, units, room) }
+  if not is_repeat(text) { return list.read_range(text, max_points) }
 
   repeat = Repeat.read(text)
   if not is_range(repeat.item) {
-    return repeat.expand([read_number(repeat.item, units)], room)
+    return repeat.expand([list.read_single(repeat.item)], max_points)
   }
 
-  repeat.expand(read_number_range(repeat.item, units, room / repeat.count), room)
+  repeat.expand(list.read_range(repeat.item, max_points / repeat.count), max_points)
 }
 
 pub spec fn item_count(value: Value) -> Int {

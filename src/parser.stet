@@ -11,18 +11,18 @@ import ./syntax { Statement, Token }
 import ./tree { Tree }
 import ./values { denotes, points_made, read_value }
 
-// `path` is the statement's whole path from the root, and `room` is how many more points the
+// `path` is the statement's whole path from the root, and `line_room` is how many more points the
 // line's ranges and repeats may make.
-pub fn read_command(tree: Tree, path: [Word], statement: Statement, edit room: Size) -> Command
+pub fn read_command(tree: Tree, path: [Word], statement: Statement, edit line_room: Size) -> Command
     fails Mistake {
   claim if succeeds { is_meant(tree, path, statement.phrase(), result) }
   claim if succeeds {
-    room == old room - command_points(statement.phrase(), result)
+    line_room == old line_room - command_points(statement.phrase(), result)
   }
 
   claim every meant: Command {
     if is_meant(tree, path, statement.phrase(), meant)
-        and command_points(statement.phrase(), meant) <= old room {
+        and command_points(statement.phrase(), meant) <= old line_room {
       succeeds and identical(result, meant)
     }
   }
@@ -47,7 +47,7 @@ pub fn read_command(tree: Tree, path: [Word], statement: Statement, edit room: S
       denotes(statement.arguments[done].token, declaration.parameters[done], values[done])
     }
 
-    invariant room == old room - value_points(statement.phrase().tokens, values, index)
+    invariant line_room == old line_room - value_points(statement.phrase().tokens, values, index)
     invariant every meant: Command {
       if is_meant(tree, path, statement.phrase(), meant) {
         identical(values, meant.values[..index])
@@ -70,7 +70,11 @@ pub fn read_command(tree: Tree, path: [Word], statement: Statement, edit room: S
       )
     }
 
-    value = read_value(argument.token, declaration.parameters[index], edit room) catch problem {
+    value = read_value(
+      argument.token,
+      declaration.parameters[index],
+      edit line_room,
+    ) catch problem {
       fail Mistake { problem, offset: argument.offset }
     }
 

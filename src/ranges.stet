@@ -68,9 +68,9 @@ fn Range.with_typed_step(first: Int, last: Int, step: Int) -> Range fails Proble
   Range { first, last, step }
 }
 
-// Fails, before it builds anything, if there are more than `room` points.
-fn Range.points(self, room: Int) -> List<Int> fails Problem {
-  claim succeeds == (0 < points_between(@first, @last, @step).size <= room)
+// Fails, before it builds anything, if there are more than `max_points`.
+fn Range.points(self, max_points: Int) -> List<Int> fails Problem {
+  claim succeeds == (0 < points_between(@first, @last, @step).size <= max_points)
   claim if succeeds { result == points_between(@first, @last, @step) }
   claim if fails problem { problem is :bad_range | :too_large }
 
@@ -85,22 +85,22 @@ fn Range.points(self, room: Int) -> List<Int> fails Problem {
   distance = (i128(@last) - @first).abs()
   if @step <= 0 or distance % @step != 0 { fail :bad_range }
   steps = distance / @step
-  if steps >= room { fail :too_large }
+  if steps >= max_points { fail :too_large }
 
   stride = if @last < @first { -@step } else { @step }
   List.filled_by(Int(steps) + 1, index => Int(i128(index) * stride + @first))
 }
 
-// Returns the points of `first:last:step` or `first:last`, if there are at most `room`.
-pub fn read_integer_range(text: [u8], room: Int) -> List<Int> fails Problem {
-  claim succeeds == (0 < integer_points(text).size <= room)
+// Returns the points of `first:last:step` or `first:last`, if there are at most `max_points`.
+pub fn read_integer_range(text: [u8], max_points: Int) -> List<Int> fails Problem {
+  claim succeeds == (0 < integer_points(text).size <= max_points)
   claim if succeeds { result == integer_points(text) }
   claim if fails problem { problem.suits_well_formed_line() }
 
   // Whoever types a step means to take it, and so never gets a scan of one point.
   claim if succeeds and grammar.range_parts(text).size == 3 { result.size >= 2 }
 
-  Range.read(text).points(room)
+  Range.read(text).points(max_points)
 }
 
 fn Range.read(text: [u8]) -> Range fails Problem {
@@ -118,9 +118,10 @@ fn Range.read(text: [u8]) -> Range fails Problem {
   }
 }
 
-// Returns the points of `first:last:step`, if there are at most `room`. Each is rounded only once.
-pub fn read_number_range(text: [u8], units: [Unit], room: Int) -> List<F64> fails Problem {
-  claim succeeds == (0 < number_points(text, units).size <= room)
+// Returns the points of `first:last:step`, if there are at most `max_points`. Each is rounded only
+// once.
+pub fn read_number_range(text: [u8], units: [Unit], max_points: Int) -> List<F64> fails Problem {
+  claim succeeds == (0 < number_points(text, units).size <= max_points)
   claim if succeeds { identical(result, number_points(text, units)) }
   claim if fails problem { problem.suits_well_formed_line() }
 
@@ -128,7 +129,7 @@ pub fn read_number_range(text: [u8], units: [Unit], room: Int) -> List<F64> fail
   claim if succeeds { result.size >= 2 }
 
   range = NumberRange.read(text, units)
-  range.multiples.points(room).map(multiple => F64.from_decimal(multiple, range.power))
+  range.multiples.points(max_points).map(multiple => F64.from_decimal(multiple, range.power))
 }
 
 fn NumberRange.read(text: [u8], units: [Unit]) -> NumberRange fails Problem {

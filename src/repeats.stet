@@ -23,14 +23,14 @@ pub fn Repeat.read(text: [u8]) -> Repeat fails Problem {
 }
 
 // Returns the whole repeat from its item's `values`. Fails, before it builds anything, if that
-// would be more than `room`.
-pub fn Repeat.expand<T: Copy>(self, values: [T], room: Int) -> List<T> fails Problem {
+// would be more than `max_points`.
+pub fn Repeat.expand<T: Copy>(self, values: [T], max_points: Int) -> List<T> fails Problem {
   proved require values.size > 0
-  claim succeeds == (values.size * @count <= room)
+  claim succeeds == (values.size * @count <= max_points)
   claim if succeeds { identical(result, values.repeat(@count)) }
   claim if fails problem { problem == :too_large }
 
-  if values.size > room / @count { fail :too_large }
+  if values.size > max_points / @count { fail :too_large }
 
   // std's `repeat` does this too, but isn't proved never to panic.
   var all = List<T>()

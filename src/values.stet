@@ -7,7 +7,7 @@ import ./list_writer {
   has_exact_items, integers_read_back, is_bare, number_bytes, numbers_read_back, pieces, write_list,
   written_points,
 }
-import ./lists { integers_in, item_count, numbers_in, read_integers, read_numbers, single_count }
+import ./lists { item_count, read_list, single_count, values_in }
 import ./numbers { number_text, read_integer, read_number, reads_as, written_bytes }
 import ./parameters { Parameter, Value, permits }
 import ./problems { Problem }
@@ -26,12 +26,12 @@ pub spec fn denotes(token: Token, parameter: Parameter, value: Value) -> Bool {
     (:bare(word), :choice(_), :choice(chosen)) => keywords.answers_to(chosen, word)
     (:quoted(typed), :text(_), :text(bytes)) => typed == bytes
     (:block(typed), :binary(_), :binary(bytes)) => typed == bytes
-    (:list(typed), :integers(_), :integers(items)) => (every text in typed {
-      integers_in(text).size > 0
-    }) and items == typed.flat_map(text => integers_in(text))
+    (:list(typed), :integers(list), :integers(items)) => (every text in typed {
+      values_in(list, text).size > 0
+    }) and items == typed.flat_map(text => values_in(list, text))
     (:list(typed), :numbers(list), :numbers(items)) => (every text in typed {
-      numbers_in(text, list.item.units).size > 0
-    }) and identical(items, typed.flat_map(text => numbers_in(text, list.item.units)))
+      values_in(list, text).size > 0
+    }) and identical(items, typed.flat_map(text => values_in(list, text)))
     else => false
   }
 }
@@ -47,18 +47,18 @@ pub spec fn points_made(token: Token, value: Value) -> Int {
   max(item_count(value) - single_count(typed), 0)
 }
 
-// `room` is how many more points the line's ranges and repeats may make.
-pub fn read_value(token: Token, parameter: Parameter, edit room: Size) -> Value fails Problem {
+// `line_room` is how many more points the line's ranges and repeats may make.
+pub fn read_value(token: Token, parameter: Parameter, edit line_room: Size) -> Value fails Problem {
   proved require is_unambiguous(parameter)
   claim if succeeds {
     permits(parameter, result) and denotes(token, parameter, result)
   }
 
-  claim if succeeds { room == old room - points_made(token, result) }
+  claim if succeeds { line_room == old line_room - points_made(token, result) }
   claim every meant: Value {
     if permits(parameter, meant)
         and denotes(token, parameter, meant)
-        and points_made(token, meant) <= old room {
+        and points_made(token, meant) <= old line_room {
       succeeds and identical(result, meant)
     }
   }
@@ -72,8 +72,8 @@ pub fn read_value(token: Token, parameter: Parameter, edit room: Size) -> Value 
     (:choice(choices), :bare(word)) => :choice(read_choice(word, choices))
     (:text(_), :quoted(bytes)) => :text(bytes)
     (:binary(_), :block(bytes)) => :binary(bytes)
-    (:integers(list), :list(items)) => :integers(read_integers(items, list, edit room))
-    (:numbers(list), :list(items)) => :numbers(read_numbers(items, list, edit room))
+    (:integers(list), :list(items)) => :integers(read_list(items, list, edit line_room))
+    (:numbers(list), :list(items)) => :numbers(read_list(items, list, edit line_room))
     else => fail :wrong_type
   }
 

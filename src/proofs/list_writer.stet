@@ -78,22 +78,28 @@ pub spec fn is_bare(word: [u8]) -> Bool {
   }
 }
 
-pub proof fn integers_read_back(list: Value, items: List<Int>, with_ranges: Bool, at: Int) {
+pub proof fn integers_read_back(
+  list: Value,
+  items: List<Int>,
+  kind: IntegerList,
+  with_ranges: Bool,
+  at: Int,
+) {
   require list is :integers(all) and all == items, 0 <= at <= items.size
   decreases items.size - at
   claim every piece in pieces(list, with_ranges, at) {
-    is_bare(piece) and integers_in(piece).size > 0
+    is_bare(piece) and values_in(kind, piece).size > 0
   }
 
-  claim pieces(list, with_ranges, at).flat_map(piece => integers_in(piece)) == items[at..]
+  claim pieces(list, with_ranges, at).flat_map(piece => values_in(kind, piece)) == items[at..]
 
   if at < items.size {
     item_is_single(list, at)
-    prove integers_in(signed_decimal(items[at])) == [items[at]]
-    integers_read_back(list, items, with_ranges, at + 1)
+    prove values_in(kind, signed_decimal(items[at])) == [items[at]]
+    integers_read_back(list, items, kind, with_ranges, at + 1)
     if stretch_at(list, at) is some(stretch) {
-      prove integers_in(stretch.text) == items[at..at + stretch.count]
-      integers_read_back(list, items, with_ranges, at + stretch.count)
+      prove values_in(kind, stretch.text) == items[at..at + stretch.count]
+      integers_read_back(list, items, kind, with_ranges, at + stretch.count)
     }
   }
 }
@@ -101,7 +107,7 @@ pub proof fn integers_read_back(list: Value, items: List<Int>, with_ranges: Bool
 pub proof fn numbers_read_back(
   list: Value,
   items: List<F64>,
-  units: List<Unit>,
+  kind: NumberList,
   with_ranges: Bool,
   at: Int,
 ) {
@@ -109,21 +115,21 @@ pub proof fn numbers_read_back(
   require every x in items { number_text(x) is not none }
   decreases items.size - at
   claim every piece in pieces(list, with_ranges, at) {
-    is_bare(piece) and numbers_in(piece, units).size > 0
+    is_bare(piece) and values_in(kind, piece).size > 0
   }
 
   claim identical(
-    pieces(list, with_ranges, at).flat_map(piece => numbers_in(piece, units)),
+    pieces(list, with_ranges, at).flat_map(piece => values_in(kind, piece)),
     items[at..],
   )
 
   if at < items.size {
     item_is_single(list, at)
-    prove identical(numbers_in(number_bytes(items[at]), units), [items[at]])
-    numbers_read_back(list, items, units, with_ranges, at + 1)
+    prove identical(values_in(kind, number_bytes(items[at])), [items[at]])
+    numbers_read_back(list, items, kind, with_ranges, at + 1)
     if stretch_at(list, at) is some(stretch) {
-      prove identical(numbers_in(stretch.text, units), items[at..at + stretch.count])
-      numbers_read_back(list, items, units, with_ranges, at + stretch.count)
+      prove identical(values_in(kind, stretch.text), items[at..at + stretch.count])
+      numbers_read_back(list, items, kind, with_ranges, at + stretch.count)
     }
   }
 }

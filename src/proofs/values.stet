@@ -64,13 +64,13 @@ pub proof fn value_reads_back(
 
   if value is :text(bytes) { text_reads_back(text, bytes, rest) }
   if value is :binary(bytes) { binary_reads_back(text, bytes, rest) }
-  if value is :integers(items) {
-    integers_read_back(value, items, with_ranges, 0)
+  if value is :integers(items) and parameter is :integers(list) {
+    integers_read_back(value, items, list, with_ranges, 0)
     list_reads_back(text, pieces(value, with_ranges, 0), rest)
   }
 
   if value is :numbers(items) and parameter is :numbers(list) {
-    numbers_read_back(value, items, list.item.units, with_ranges, 0)
+    numbers_read_back(value, items, list, with_ranges, 0)
     list_reads_back(text, pieces(value, with_ranges, 0), rest)
   }
 }
