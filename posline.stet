@@ -14,8 +14,8 @@ import ./src/parser {
   command_points, has_few_items, implied_path, list_items, inherited, is_meant, line_points,
   line_points_grow, means, read_command,
 }
+import ./src/points { max_line_points, promised_line_points }
 import ./src/problems { BatchError, LineError }
-import ./src/ranges { max_range_points }
 import ./src/syntax { read_line }
 import ./src/tree { Tree }
 import ./src/writer { Line, cannot_be_written, fill_line }
@@ -33,7 +33,7 @@ export fn parse(tree: Tree, line: [u8]) -> List<Command> fails LineError {
 
   // A short line can't make an enormous list, or many large ones, whatever sizes were declared.
   claim if succeeds {
-    result.sum(command => list_items(command)) <= line.size + 100_000
+    result.sum(command => list_items(command)) <= line.size + promised_line_points()
   } by {
     has_few_items(tree, line, result)
   }
@@ -78,14 +78,14 @@ export fn parse(tree: Tree, line: [u8]) -> List<Command> fails LineError {
   }
 
   spec phrases = statements.map(each => each.phrase())
-  var commands = List<Command>(), branch = List<Word>(), line_room: Size = max_range_points
+  var commands = List<Command>(), branch = List<Word>(), line_room: Size = max_line_points
   for index, statement in statements {
     invariant commands.size == index and branch == inherited(phrases, index)
     invariant every done in 0..index {
       is_meant(tree, implied_path(phrases, done), phrases[done], commands[done])
     }
 
-    invariant line_room == 100_000 - line_points(phrases, commands, index)
+    invariant line_room == promised_line_points() - line_points(phrases, commands, index)
     invariant every meant: List<Command> {
       if means(tree, line, meant) { identical(commands, meant[..index]) }
     }

@@ -6,6 +6,7 @@ import ./commands { Command }
 import ./grammar { Phrase }
 import ./lists { item_count }
 import ./parameters { Value, permits }
+import ./points { promised_line_points }
 import ./problems { Mistake }
 import ./syntax { Statement, Token }
 import ./tree { Tree }
@@ -85,12 +86,12 @@ pub fn read_command(tree: Tree, path: [Word], statement: Statement, edit line_ro
 }
 
 // Whether `line` is well formed, and each of its phrases means the command in the same position.
-// Its ranges and repeats may make 100,000 points in all.
+// Its ranges and repeats have to keep to the line's points.
 pub spec fn means(tree: Tree, line: [u8], commands: [Command]) -> Bool {
   grammar.fits(line)
     and grammar.phrases(line) is some((phrases, _))
     and commands.size == phrases.size
-    and line_points(phrases, commands, phrases.size) <= 100_000
+    and line_points(phrases, commands, phrases.size) <= promised_line_points()
     and every index in 0..phrases.size {
       is_meant(tree, implied_path(phrases, index), phrases[index], commands[index])
     }

@@ -8,9 +8,6 @@ import ./parameters { Unit }
 import ./problems { Problem }
 import ./syntax { range_parts }
 
-// How many points the ranges and repeats of one line may make in all.
-pub const max_range_points = 100_000
-
 // Both ends are points. A valid step is above zero, whichever way the range runs.
 data Range { first: Int, last: Int, step: Int }
 

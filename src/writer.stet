@@ -9,8 +9,8 @@ import ./parameters { Parameter, Value, permits }
 import ./parser {
   implied_path, inherited, is_meant, is_starred, line_points, means, command_points, value_points,
 }
+import ./points { max_line_points, promised_line_points }
 import ./problems { BatchError, Problem }
-import ./ranges { max_range_points }
 import ./syntax { Token }
 import ./tree { Tree, is_unambiguous }
 import ./values {
@@ -56,7 +56,7 @@ pub fn fill_line(tree: Tree, commands: [Command], start: Size, limit: Int) -> Li
       steps[done].is_valid(tree) and identical(steps[done].command, commands[start + done])
     }
 
-    invariant points == steps_points(steps) and 0 <= points <= 100_000
+    invariant points == steps_points(steps) and 0 <= points <= promised_line_points()
     invariant are_linked(steps) and branch == branch_at(steps, count)
 
     command = commands[index]
@@ -71,7 +71,7 @@ pub fn fill_line(tree: Tree, commands: [Command], start: Size, limit: Int) -> Li
       }
     } else {
       if bytes.size + next.bytes.size + 2 > limit { break }
-      if points + next.points > max_range_points { break }
+      if points + next.points > max_line_points { break }
       bytes.push(';')
     }
 
@@ -105,11 +105,11 @@ fn statement(header: Header, command: Command) -> Written fails Problem {
   claim if succeeds {
     result.bytes == statement_bytes(header, command, has_ranges(command))
       and result.points == statement_points(command)
-      and 0 <= result.points <= 100_000
+      and 0 <= result.points <= promised_line_points()
   }
 
   short = spell(header, command, with_ranges: true)
-  if short.points <= max_range_points { short } else { spell(header, command, with_ranges: false) }
+  if short.points <= max_line_points { short } else { spell(header, command, with_ranges: false) }
 }
 
 fn spell(header: Header, command: Command, with_ranges: Bool) -> Written fails Problem {
@@ -136,7 +136,9 @@ fn spell(header: Header, command: Command, with_ranges: Bool) -> Written fails P
   for index, value in command.values {
     invariant out == head + arguments_bytes(command.values[..index], with_ranges)
     invariant points == arguments_points(command.values[..index], with_ranges)
-    invariant 0 <= points <= index * (1 << 56)
+
+    // Each value adds a Size, so the sum can't overflow its i128.
+    invariant 0 <= points <= index * Size.largest()
 
     out.push(if index == 0 { ' ' } else { ',' })
     points += write_value(edit out, value, with_ranges)

@@ -23,7 +23,7 @@ pub proof fn line_points_grow(
 // Each item is either a point of a range or a repeat, or was typed in at least one byte.
 pub proof fn has_few_items(tree: Tree, line: [u8], commands: [Command]) {
   require means(tree, line, commands)
-  claim commands.sum(command => list_items(command)) <= line.size + 100_000
+  claim commands.sum(command => list_items(command)) <= line.size + promised_line_points()
 
   phrases_take_bytes(line)
   if grammar.phrases(line) is some((phrases, _)) {

@@ -66,7 +66,9 @@ spec fn joined_values(arguments: [Value], with_ranges: Bool) -> [u8] {
 
 // ## The points that their ranges make
 
-spec fn has_ranges(command: Command) -> Bool { arguments_points(command.values, true) <= 100_000 }
+spec fn has_ranges(command: Command) -> Bool {
+  arguments_points(command.values, true) <= promised_line_points()
+}
 
 spec fn steps_points(steps: [Step]) -> Int { steps.sum(step => statement_points(step.command)) }
 
@@ -97,7 +99,7 @@ proof fn line_reads_back(tree: Tree, text: [u8], steps: [Step], commands: [Comma
     text == joined_steps(steps) + "\n",
     are_linked(steps),
     0 < steps.size == commands.size,
-    steps_points(steps) <= 100_000
+    steps_points(steps) <= promised_line_points()
   require every index, step in steps {
     step.is_valid(tree) and identical(step.command, commands[index])
   }
