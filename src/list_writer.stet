@@ -12,14 +12,19 @@ import ./ranges {
   read_number_range,
 }
 
+// How a command's lists are written. Ranges are shorter, but a receiver refuses a line whose ranges
+// make too many points, and a command can't be split. So one that would pass that limit by itself
+// has every item typed out, which makes no points. `statement` in writer.stet chooses.
+pub type ListStyle = with_ranges | typed_out
+
 // Appends a list, and returns how many points its ranges make.
-pub fn write_list(edit out: List<u8>, list: Value, with_ranges: Bool) -> Size fails Problem {
+pub fn write_list(edit out: List<u8>, list: Value, style: ListStyle) -> Size fails Problem {
   claim if succeeds {
-    out == old out + "(" + pieces(list, with_ranges, 0).join(",") + ")"
+    out == old out + "(" + pieces(list, style, 0).join(",") + ")"
   }
 
   claim if succeeds {
-    result == written_points(list, with_ranges) and has_exact_items(list)
+    result == written_points(list, style) and has_exact_items(list)
   }
 
   claim if fails problem { problem == :unwritable_number and not has_exact_items(list) }
@@ -31,12 +36,12 @@ pub fn write_list(edit out: List<u8>, list: Value, with_ranges: Bool) -> Size fa
   while at < texts.size {
     invariant 0 <= points <= at <= texts.size and (at == 0) == done.is_empty()
     invariant out == old out + "(" + done.join(",")
-    invariant done + pieces(list, with_ranges, at) == pieces(list, with_ranges, 0)
+    invariant done + pieces(list, style, at) == pieces(list, style, 0)
     invariant points == at - single_count(done)
 
     prove texts[at..].size == item_texts(list)[at..].size
     if at > 0 { out.push(',') }
-    if with_ranges
+    if style == :with_ranges
         and stretch_at(list, at) is some(stretch)
         and stretch.text.size < texts[at..at + stretch.count].join(",").size {
       out.extend(stretch.text)

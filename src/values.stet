@@ -4,8 +4,8 @@ part proofs/repeats, proofs/values
 import ./grammar { fits }
 import ./keywords
 import ./list_writer {
-  has_exact_items, integers_read_back, is_bare, number_bytes, numbers_read_back, pieces, write_list,
-  written_points,
+  ListStyle, has_exact_items, integers_read_back, is_bare, number_bytes, numbers_read_back, pieces,
+  write_list, written_points,
 }
 import ./lists { item_count, read_list, single_count, values_in }
 import ./numbers { number_text, read_integer, read_number, reads_as, written_bytes }
@@ -93,11 +93,11 @@ fn read_choice(word: [u8], choices: [Text]) -> Text fails Problem {
 
 // Appends a value that its parameter permits. A number needs no unit, so it's given none. Returns
 // how many points its ranges make.
-pub fn write_value(edit out: List<u8>, value: Value, with_ranges: Bool) -> Size fails Problem {
+pub fn write_value(edit out: List<u8>, value: Value, style: ListStyle) -> Size fails Problem {
   claim if succeeds {
-    out == old out + value_bytes(value, with_ranges)
+    out == old out + value_bytes(value, style)
       and has_exact_text(value)
-      and result == written_points(value, with_ranges)
+      and result == written_points(value, style)
   }
 
   claim if fails problem { problem == :unwritable_number and not has_exact_text(value) }
@@ -113,7 +113,7 @@ pub fn write_value(edit out: List<u8>, value: Value, with_ranges: Bool) -> Size 
       out.extend("#{size.size}{size}")
       out.extend(bytes)
     }
-    :integers(_) | :numbers(_) => return write_list(edit out, value, with_ranges)
+    :integers(_) | :numbers(_) => return write_list(edit out, value, style)
   }
 
   0

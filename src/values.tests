@@ -1,6 +1,6 @@
 fn written(value: Value) -> Text {
   var out = List<u8>()
-  _ = write_value(edit out, value, with_ranges: true)
+  _ = write_value(edit out, value, :with_ranges)
   out.utf8_lossy()
 }
 

@@ -4,7 +4,7 @@ part proofs/writer
 import ./branch { Header, Word, branch_after }
 import ./commands { Command }
 import ./grammar { Phrase, fits }
-import ./list_writer { written_points }
+import ./list_writer { ListStyle, written_points }
 import ./parameters { Parameter, Value, permits }
 import ./parser {
   implied_path, inherited, is_meant, is_starred, line_points, means, command_points, value_points,
@@ -95,28 +95,28 @@ pub spec fn cannot_be_written(tree: Tree, command: Command, limit: Int) -> Bool 
   not tree.allows(command)
     or (any value in command.values { not has_exact_text(value) })
     or (tree.path_to(command) returns words
-      and statement_bytes(Header { is_rooted: false, words }, command, has_ranges(command)).size + 1
+      and statement_bytes(Header { is_rooted: false, words }, command, style_for(command)).size + 1
         > limit)
 }
 
-// No receiver would take a command whose own ranges make too many points, so it's given none.
+// Writes a command with ranges, unless those alone would make more points than a line may.
 fn statement(header: Header, command: Command) -> Written fails Problem {
   claim succeeds == every value in command.values { has_exact_text(value) }
   claim if succeeds {
-    result.bytes == statement_bytes(header, command, has_ranges(command))
+    result.bytes == statement_bytes(header, command, style_for(command))
       and result.points == statement_points(command)
       and 0 <= result.points <= promised_line_points()
   }
 
-  short = spell(header, command, with_ranges: true)
-  if short.points <= max_line_points { short } else { spell(header, command, with_ranges: false) }
+  short = spell(header, command, :with_ranges)
+  if short.points <= max_line_points { short } else { spell(header, command, :typed_out) }
 }
 
-fn spell(header: Header, command: Command, with_ranges: Bool) -> Written fails Problem {
+fn spell(header: Header, command: Command, style: ListStyle) -> Written fails Problem {
   claim succeeds == every value in command.values { has_exact_text(value) }
   claim if succeeds {
-    result.bytes == statement_bytes(header, command, with_ranges)
-      and result.points == arguments_points(command.values, with_ranges)
+    result.bytes == statement_bytes(header, command, style)
+      and result.points == arguments_points(command.values, style)
   }
 
   var out = List<u8>()
@@ -134,14 +134,14 @@ fn spell(header: Header, command: Command, with_ranges: Bool) -> Written fails P
   spec head = out
   var points: i128 = 0
   for index, value in command.values {
-    invariant out == head + arguments_bytes(command.values[..index], with_ranges)
-    invariant points == arguments_points(command.values[..index], with_ranges)
+    invariant out == head + arguments_bytes(command.values[..index], style)
+    invariant points == arguments_points(command.values[..index], style)
 
     // Each value adds a Size, so the sum can't overflow its i128.
     invariant 0 <= points <= index * Size.largest()
 
     out.push(if index == 0 { ' ' } else { ',' })
-    points += write_value(edit out, value, with_ranges)
+    points += write_value(edit out, value, style)
   }
 
   Written { bytes: out, points }

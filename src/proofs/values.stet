@@ -2,7 +2,7 @@
 part of values
 
 // What `write_value` appends.
-pub spec fn value_bytes(value: Value, with_ranges: Bool) -> [u8] {
+pub spec fn value_bytes(value: Value, style: ListStyle) -> [u8] {
   opaque
 
   match value {
@@ -12,7 +12,7 @@ pub spec fn value_bytes(value: Value, with_ranges: Bool) -> [u8] {
     :choice(keyword) => keywords.short_spelling(keyword)
     :text(text) => text_bytes(text)
     :binary(bytes) => binary_bytes(bytes)
-    :integers(_) | :numbers(_) => list_bytes(pieces(value, with_ranges, 0))
+    :integers(_) | :numbers(_) => list_bytes(pieces(value, style, 0))
   }
 }
 
@@ -41,37 +41,37 @@ pub proof fn value_reads_back(
   text: [u8],
   parameter: Parameter,
   value: Value,
-  with_ranges: Bool,
+  style: ListStyle,
   rest: [u8],
 ) {
-  require is_split(text, value_bytes(value, with_ranges), rest)
+  require is_split(text, value_bytes(value, style), rest)
   require is_unambiguous(parameter), permits(parameter, value), has_exact_text(value)
   claim grammar.token(text) is some((token, left))
     and left == rest
     and denotes(token, parameter, value)
-    and points_made(token, value) == written_points(value, with_ranges)
+    and points_made(token, value) == written_points(value, style)
   claim not grammar.blanks.has(text[0]) and text[0] is not ';' | '\n'
 
-  unfold value_bytes(value, with_ranges)
+  unfold value_bytes(value, style)
   if value is :integer(n) {
     integer_reads_back(n)
     bare_reads_back(text, signed_decimal(n), rest)
   }
 
   if value is :number(_) | :boolean(_) | :choice(_) {
-    bare_reads_back(text, value_bytes(value, with_ranges), rest)
+    bare_reads_back(text, value_bytes(value, style), rest)
   }
 
   if value is :text(bytes) { text_reads_back(text, bytes, rest) }
   if value is :binary(bytes) { binary_reads_back(text, bytes, rest) }
   if value is :integers(items) and parameter is :integers(list) {
-    integers_read_back(value, items, list, with_ranges, 0)
-    list_reads_back(text, pieces(value, with_ranges, 0), rest)
+    integers_read_back(value, items, list, style, 0)
+    list_reads_back(text, pieces(value, style, 0), rest)
   }
 
   if value is :numbers(items) and parameter is :numbers(list) {
-    numbers_read_back(value, items, list, with_ranges, 0)
-    list_reads_back(text, pieces(value, with_ranges, 0), rest)
+    numbers_read_back(value, items, list, style, 0)
+    list_reads_back(text, pieces(value, style, 0), rest)
   }
 }
 

@@ -36,14 +36,14 @@ spec fn are_linked(steps: [Step]) -> Bool {
 
 spec fn joined_steps(steps: [Step]) -> [u8] { steps.map(step => step.bytes()).join(";") }
 
-spec fn Step.bytes(self) -> [u8] { statement_bytes(@header, @command, has_ranges(@command)) }
+spec fn Step.bytes(self) -> [u8] { statement_bytes(@header, @command, style_for(@command)) }
 
-spec fn statement_bytes(header: Header, command: Command, with_ranges: Bool) -> [u8] {
+spec fn statement_bytes(header: Header, command: Command, style: ListStyle) -> [u8] {
   opaque
 
   header_bytes(header)
     + (if command.name.ends_with("?") { "?" } else { "" })
-    + arguments_bytes(command.values, with_ranges)
+    + arguments_bytes(command.values, style)
 }
 
 spec fn header_bytes(header: Header) -> [u8] {
@@ -56,18 +56,23 @@ spec fn word_bytes(word: Word) -> [u8] {
   word.spelling + if word.number is some(number) { signed_decimal(number) } else { [] }
 }
 
-spec fn arguments_bytes(arguments: [Value], with_ranges: Bool) -> [u8] {
-  if arguments.is_empty() { [] } else { " " + joined_values(arguments, with_ranges) }
+spec fn arguments_bytes(arguments: [Value], style: ListStyle) -> [u8] {
+  if arguments.is_empty() { [] } else { " " + joined_values(arguments, style) }
 }
 
-spec fn joined_values(arguments: [Value], with_ranges: Bool) -> [u8] {
-  arguments.map(value => value_bytes(value, with_ranges)).join(",")
+spec fn joined_values(arguments: [Value], style: ListStyle) -> [u8] {
+  arguments.map(value => value_bytes(value, style)).join(",")
 }
 
 // ## The points that their ranges make
 
-spec fn has_ranges(command: Command) -> Bool {
-  arguments_points(command.values, true) <= promised_line_points()
+// The style that `statement` chooses.
+spec fn style_for(command: Command) -> ListStyle {
+  if arguments_points(command.values, :with_ranges) <= promised_line_points() {
+    :with_ranges
+  } else {
+    :typed_out
+  }
 }
 
 spec fn steps_points(steps: [Step]) -> Int { steps.sum(step => statement_points(step.command)) }
@@ -75,13 +80,13 @@ spec fn steps_points(steps: [Step]) -> Int { steps.sum(step => statement_points(
 spec fn statement_points(command: Command) -> Int {
   opaque
 
-  arguments_points(command.values, has_ranges(command))
+  arguments_points(command.values, style_for(command))
 }
 
-spec fn arguments_points(arguments: [Value], with_ranges: Bool) -> Int {
-  claim result >= 0 and (with_ranges or result == 0)
+spec fn arguments_points(arguments: [Value], style: ListStyle) -> Int {
+  claim result >= 0 and (style == :with_ranges or result == 0)
 
-  arguments.sum(value => written_points(value, with_ranges))
+  arguments.sum(value => written_points(value, style))
 }
 
 proof fn adds_step(steps: [Step], step: Step) {
@@ -128,16 +133,16 @@ proof fn steps_add_up(phrases: [Phrase], commands: [Command], steps: [Step], cou
   if count > 0 { steps_add_up(phrases, commands, steps, count - 1) }
 }
 
-proof fn values_add_up(tokens: [Token], arguments: [Value], with_ranges: Bool, count: Int) {
+proof fn values_add_up(tokens: [Token], arguments: [Value], style: ListStyle, count: Int) {
   require 0 <= count <= arguments.size, tokens.size == arguments.size
   require every index, value in arguments {
-    points_made(tokens[index], value) == written_points(value, with_ranges)
+    points_made(tokens[index], value) == written_points(value, style)
   }
 
   decreases count
-  claim value_points(tokens, arguments, count) == arguments_points(arguments[..count], with_ranges)
+  claim value_points(tokens, arguments, count) == arguments_points(arguments[..count], style)
 
-  if count > 0 { values_add_up(tokens, arguments, with_ranges, count - 1) }
+  if count > 0 { values_add_up(tokens, arguments, style, count - 1) }
 }
 
 proof fn path_is_implied(tree: Tree, phrases: [Phrase], steps: [Step], index: Int) {
@@ -187,7 +192,7 @@ proof fn step_reads_back(tree: Tree, text: [u8], step: Step, rest: [u8]) {
       step.header,
       step.command,
       entry.value.parameters,
-      has_ranges(step.command),
+      style_for(step.command),
       rest,
     )
   }
@@ -208,37 +213,35 @@ proof fn phrase_reads_back(
   header: Header,
   command: Command,
   parameters: [Parameter],
-  with_ranges: Bool,
+  style: ListStyle,
   rest: [u8],
 ) {
-  require fits(text),
-    text == statement_bytes(header, command, with_ranges) + rest,
-    ends_phrase(rest)
+  require fits(text), text == statement_bytes(header, command, style) + rest, ends_phrase(rest)
   require is_header(header), are_writable(parameters, command.values)
   claim grammar.phrase(text) is some((phrase, left))
     and left == rest
     and phrase.header == header
     and phrase.is_query == command.name.ends_with("?")
     and phrase.tokens.size == parameters.size
-    and command_points(phrase, command) == arguments_points(command.values, with_ranges)
+    and command_points(phrase, command) == arguments_points(command.values, style)
     and every index, value in command.values {
       denotes(phrase.tokens[index], parameters[index], value)
     }
 
   claim text.first() is some(':' | '*' | 'A'..='Z' | 'a'..='z')
 
-  unfold statement_bytes(header, command, with_ranges)
+  unfold statement_bytes(header, command, style)
   mark = text[header_bytes(header).size..]
   gap = mark[Int(command.name.ends_with("?"))..]
-  prove gap == arguments_bytes(command.values, with_ranges) + rest
+  prove gap == arguments_bytes(command.values, style) + rest
   header_reads_back(text, header, mark)
   if command.values.size > 0 {
-    values_read_back(gap[1..], parameters, command.values, with_ranges, rest)
+    values_read_back(gap[1..], parameters, command.values, style, rest)
   }
 
   unfold grammar.phrase(text)
   if grammar.phrase(text) is some((phrase, _)) {
-    values_add_up(phrase.tokens, command.values, with_ranges, parameters.size)
+    values_add_up(phrase.tokens, command.values, style, parameters.size)
   }
 }
 
@@ -246,10 +249,10 @@ proof fn values_read_back(
   text: [u8],
   parameters: [Parameter],
   arguments: [Value],
-  with_ranges: Bool,
+  style: ListStyle,
   rest: [u8],
 ) {
-  require fits(text), text == joined_values(arguments, with_ranges) + rest, ends_phrase(rest)
+  require fits(text), text == joined_values(arguments, style) + rest, ends_phrase(rest)
   require arguments.size > 0, are_writable(parameters, arguments)
   decreases arguments.size
   claim grammar.tokens(text) is some((tokens, left))
@@ -257,20 +260,20 @@ proof fn values_read_back(
     and tokens.size == arguments.size
     and every index, value in arguments {
       denotes(tokens[index], parameters[index], value)
-        and points_made(tokens[index], value) == written_points(value, with_ranges)
+        and points_made(tokens[index], value) == written_points(value, style)
     }
 
   claim text.first() is some(first) and not grammar.blanks.has(first) and not ends_phrase(text)
 
-  size = value_bytes(arguments[0], with_ranges).size
-  joins_first_part(arguments.map(value => value_bytes(value, with_ranges)), ',')
-  value_reads_back(text, parameters[0], arguments[0], with_ranges, text[size..])
+  size = value_bytes(arguments[0], style).size
+  joins_first_part(arguments.map(value => value_bytes(value, style)), ',')
+  value_reads_back(text, parameters[0], arguments[0], style, text[size..])
   prove grammar.after_blanks(text[size..]) == text[size..]
   if arguments.size > 1 {
-    prove arguments.map(value => value_bytes(value, with_ranges))[1..]
-      == arguments[1..].map(value => value_bytes(value, with_ranges))
+    prove arguments.map(value => value_bytes(value, style))[1..]
+      == arguments[1..].map(value => value_bytes(value, style))
     prove text[size..] == "," + text[size + 1..]
-    values_read_back(text[size + 1..], parameters[1..], arguments[1..], with_ranges, rest)
+    values_read_back(text[size + 1..], parameters[1..], arguments[1..], style, rest)
     prove grammar.after_blanks(text[size + 1..]) == text[size + 1..]
   }
 }
