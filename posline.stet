@@ -4,18 +4,13 @@
 // Lines come from a socket, and a panic would take the daemon down with it.
 must only panic explicitly
 
-import ./src/branch { Word, branch_after }
 import ./src/commands { Command }
-import ./src/framing {
-  ends_where_the_grammar_does, holds_its_values, line_size, may_hide_binary, may_hold_binary,
-}
+import ./src/framing { ends_where_the_grammar_does, line_size }
 import ./src/grammar
-import ./src/parser {
-  command_points, has_few_items, implied_path, list_items, inherited, is_meant, line_points,
-  line_points_grow, means, read_command,
-}
-import ./src/points { max_line_points, promised_line_points }
+import ./src/parser { has_few_items, list_items, means, read_commands }
+import ./src/points { promised_line_points }
 import ./src/problems { BatchError, LineError }
+import ./src/refusals { holds_its_values, refusal }
 import ./src/syntax { read_line }
 import ./src/tree { Tree }
 import ./src/writer { Line, cannot_be_written, fill_line }
@@ -73,49 +68,8 @@ export fn parse(tree: Tree, line: [u8]) -> List<Command> fails LineError {
   claim never panics
   claim terminates
 
-  statements = read_line(line) catch mistake {
-    fail mistake.refusal(is_end_unknown: may_hold_binary(line))
-  }
-
-  spec phrases = statements.map(each => each.phrase())
-  var commands = List<Command>(), branch = List<Word>(), line_room: Size = max_line_points
-  for index, statement in statements {
-    invariant commands.size == index and branch == inherited(phrases, index)
-    invariant every done in 0..index {
-      is_meant(tree, implied_path(phrases, done), phrases[done], commands[done])
-    }
-
-    invariant line_room == promised_line_points() - line_points(phrases, commands, index)
-    invariant every meant: List<Command> {
-      if means(tree, line, meant) { identical(commands, meant[..index]) }
-    }
-
-    path = statement.header.path_from(branch)
-    prove path == implied_path(phrases, index) and statement.phrase() == phrases[index]
-    prove every meant: List<Command> {
-      if means(tree, line, meant) { is_meant(tree, path, statement.phrase(), meant[index]) }
-    }
-
-    prove every meant: List<Command> {
-      if means(tree, line, meant) {
-        command_points(statement.phrase(), meant[index]) <= line_room
-      }
-    } by {
-      line_points_grow(phrases, commands, meant, index, phrases.size)
-    }
-
-    command = read_command(tree, path, statement, edit line_room) catch mistake {
-      is_end_unknown =
-        statements.any(each => each.arguments.any(typed => may_hide_binary(typed.token)))
-      fail mistake.refusal(is_end_unknown)
-    }
-
-    proof line_points_grow(phrases, commands, commands + [command], index, index + 1)
-    commands.push(command)
-    branch = branch_after(branch, path)
-  }
-
-  commands
+  statements = read_line(line) catch mistake { fail refusal(mistake, :malformed(line)) }
+  read_commands(tree, statements) catch mistake { fail refusal(mistake, :well_formed(statements)) }
 }
 
 // Packs the commands, in order, into as few lines as it can, each of at most `limit` bytes with its

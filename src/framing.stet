@@ -3,10 +3,9 @@
 part proofs/framing
 
 import ./grammar { fits }
-import ./syntax { Token, block_prefix }
+import ./syntax { block_prefix }
 
 const significant = ascii_set("\n\"'#")
-const separators = ascii_set(",;")
 
 // Returns the size of the first line in `received`, with its newline, or none if that line hasn't
 // all arrived. It needs no tree, and finds the end of an invalid line too, unless `parse` then
@@ -72,38 +71,6 @@ spec fn scan(bytes: [u8], open_quote: u8?) -> [u8]? {
   if first is '"' | '\'' { return scan(bytes[1..], first) }
   (start, size) = grammar.block_prefix(bytes) else return scan(bytes[1..], none)
   if start + size > bytes.size { none } else { scan(bytes[start + size..], none) }
-}
-
-// Whether a binary value could start anywhere in `line`, even between quotes. If such a line is
-// malformed, its quotes or its sizes may be wrong, and so may the end that `line_size` found.
-pub fn may_hold_binary(line: [u8]) -> Bool {
-  any at in 1..line.size { line[at - 1] == '#' and line[at].is_digit() }
-}
-
-// Whether a text may really hold the start of a binary value, one of whose bytes closed a quote
-// that was typed by mistake or left open. A value comes first, or after a separator, so the name
-// `sample #15` hides none.
-pub fn may_hide_binary(token: Token) -> Bool {
-  claim result == (token is :quoted(text) and not holds_its_values(text))
-
-  :quoted(text) = token else return false
-  is_cut_short(text)
-    or any at in text.find_in_or_end(separators)..text.size { is_cut_short(text[at..]) }
-}
-
-// Whether each binary value that could start in `text`, if its quotes were a slip, ends there too.
-pub spec fn holds_its_values(text: [u8]) -> Bool {
-  every at in 0..text.size {
-    if (at == 0 or any before in 0..at { text[before] is ',' | ';' })
-        and grammar.block_prefix(text[at..]) is some((start, size)) {
-      at + start + size <= text.size
-    }
-  }
-}
-
-// Whether `bytes` starts with a binary value, but doesn't hold all of it.
-fn is_cut_short(bytes: [u8]) -> Bool {
-  block_prefix(bytes) is some((prefix_size, size)) and prefix_size + size > bytes.size
 }
 
 // This may be more than has arrived. A `#` that starts no binary value is just one byte.

@@ -1,20 +1,67 @@
-// Turns a statement into a command of the tree.
+// Turns a line's statements into commands of the tree.
 part proofs/parser
 
-import ./branch { Word }
+import ./branch { Word, branch_after }
 import ./commands { Command }
 import ./grammar { Phrase }
 import ./lists { item_count }
 import ./parameters { Value, permits }
-import ./points { promised_line_points }
+import ./points { max_line_points, promised_line_points }
 import ./problems { Mistake }
 import ./syntax { Statement, Token }
 import ./tree { Tree }
 import ./values { denotes, points_made, read_value }
 
+// Returns the commands of a well-formed line, or fails at the first statement that's invalid.
+pub fn read_commands(tree: Tree, statements: [Statement]) -> List<Command> fails Mistake {
+  spec phrases = statements.map(each => each.phrase())
+  claim if succeeds { phrases_mean(tree, phrases, result) }
+  claim every meant: List<Command> {
+    if phrases_mean(tree, phrases, meant) { succeeds and identical(result, meant) }
+  }
+
+  claim if fails mistake { mistake.problem.suits_well_formed_line() }
+
+  var commands = List<Command>(), branch = List<Word>(), line_room: Size = max_line_points
+  for index, statement in statements {
+    invariant commands.size == index and branch == inherited(phrases, index)
+    invariant every done in 0..index {
+      is_meant(tree, implied_path(phrases, done), phrases[done], commands[done])
+    }
+
+    invariant line_room == promised_line_points() - line_points(phrases, commands, index)
+    invariant every meant: List<Command> {
+      if phrases_mean(tree, phrases, meant) { identical(commands, meant[..index]) }
+    }
+
+    path = statement.header.path_from(branch)
+    prove path == implied_path(phrases, index) and statement.phrase() == phrases[index]
+    prove every meant: List<Command> {
+      if phrases_mean(tree, phrases, meant) {
+        is_meant(tree, path, statement.phrase(), meant[index])
+      }
+    }
+
+    prove every meant: List<Command> {
+      if phrases_mean(tree, phrases, meant) {
+        command_points(statement.phrase(), meant[index]) <= line_room
+      }
+    } by {
+      line_points_grow(phrases, commands, meant, index, phrases.size)
+    }
+
+    command = read_command(tree, path, statement, edit line_room)
+    proof line_points_grow(phrases, commands, commands + [command], index, index + 1)
+    commands.push(command)
+    branch = branch_after(branch, path)
+  }
+
+  commands
+}
+
 // `path` is the statement's whole path from the root, and `line_room` is how many more points the
 // line's ranges and repeats may make.
-pub fn read_command(tree: Tree, path: [Word], statement: Statement, edit line_room: Size) -> Command
+fn read_command(tree: Tree, path: [Word], statement: Statement, edit line_room: Size) -> Command
     fails Mistake {
   claim if succeeds { is_meant(tree, path, statement.phrase(), result) }
   claim if succeeds {
@@ -85,12 +132,17 @@ pub fn read_command(tree: Tree, path: [Word], statement: Statement, edit line_ro
   Command { name: declaration.name, numbers, values }
 }
 
-// Whether `line` is well formed, and each of its phrases means the command in the same position.
-// Its ranges and repeats have to keep to the line's points.
+// Whether `line` is well formed, and its phrases mean these commands.
 pub spec fn means(tree: Tree, line: [u8], commands: [Command]) -> Bool {
   grammar.fits(line)
     and grammar.phrases(line) is some((phrases, _))
-    and commands.size == phrases.size
+    and phrases_mean(tree, phrases, commands)
+}
+
+// Whether each phrase means the command in the same position, and their ranges and repeats keep to
+// a line's points.
+pub spec fn phrases_mean(tree: Tree, phrases: [Phrase], commands: [Command]) -> Bool {
+  commands.size == phrases.size
     and line_points(phrases, commands, phrases.size) <= promised_line_points()
     and every index in 0..phrases.size {
       is_meant(tree, implied_path(phrases, index), phrases[index], commands[index])

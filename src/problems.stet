@@ -37,10 +37,5 @@ pub data LineError { problem: Problem, offset: Size, found: Problem }
 // What's wrong with a line, whether or not it's safe to read on after it.
 pub data Mistake { problem: Problem, offset: Size }
 
-pub fn Mistake.refusal(self, is_end_unknown: Bool) -> LineError {
-  problem = if is_end_unknown { :line_end_unknown } else { @problem }
-  LineError { problem, offset: @offset, found: @problem }
-}
-
 // `command` is the position in the batch of the first one that's at fault, from 0.
 pub data BatchError { problem: Problem, command: Size }

@@ -8,7 +8,7 @@ proof fn value_points_grow(tokens: [Token], start: [Value], all: [Value], done: 
   claim value_points(tokens, all, done + 1) <= value_points(tokens, all, count)
 }
 
-pub proof fn line_points_grow(
+proof fn line_points_grow(
   phrases: [Phrase],
   start: [Command],
   all: [Command],
