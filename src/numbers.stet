@@ -10,7 +10,8 @@ pub const written_bytes = ascii_set("0123456789.-e")
 const signs = ascii_set("+-")
 const unit_signs = ascii_set("%/")
 
-pub fn read_integer(text: [u8]) -> Int fails Problem {
+// A call would add a few percent to the time that a long list of integers takes.
+pub inline fn read_integer(text: [u8]) -> Int fails Problem {
   claim if succeeds { parsed_int(text) == result }
   claim succeeds == (text.to_int() is not none)
 
