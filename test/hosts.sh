@@ -22,3 +22,5 @@ dist/library_test
 
 compile memory_test
 dist/memory_test
+
+sh hosts/c/readme_test.sh
