@@ -214,7 +214,8 @@ shows how.
 1, 2, 3 is written as `(1:3)`. Update the programs that read your lines before those that write them.
 
 **The bytes after a damaged size are read as lines.** In `SCAN:TABL # 214`, the space leaves no size.
-That line is refused, but the connection stays open, so any commands in the data after it are run.
+`SCAN:TABL #(14)` has none either. Such a line is refused, but the connection stays open, so any commands
+in the data after it are run.
 
 **`posline_line_size` starts again on every call,** which is slow if a long line is offered a byte at a
 time. 64 KB of `#` takes about 15 seconds that way. Pass it all that you've received.
