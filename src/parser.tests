@@ -1,6 +1,5 @@
 import random
 import ../posline { parse }
-import ./problems { LineError, Problem }
 import ./stage { position, scan_setting, stage_refusal, stage_tree, velocity }
 import ./tree { Declaration }
 import ./typist { expect_identical, random_parameter, random_value }

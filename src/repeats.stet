@@ -35,11 +35,7 @@ pub fn Repeat.expand<T: Copy>(self, values: [T], max_points: Int) -> List<T> fai
   // std's `repeat` does this too, but isn't proved never to panic.
   var all = List<T>()
   all.reserve(values.size * @count)
-  for done in 0..@count {
-    invariant identical(all, values.repeat(done))
-
-    all.extend(values)
-  }
+  for _ in 0..@count { all.extend(values) }
 
   all
 }

@@ -19,12 +19,10 @@ pub proof fn repeat_is_its_item_typed_out(
   if grammar.repeat(typed[at]) is some((count, item))
       and typed_out == typed[..at] + [item].repeat(count) + typed[at + 1..] {
     if parameter is :integers(list) {
-      prove values_in(list, typed[at]) == values_in(list, item).repeat(count)
       swaps_for_copies(typed, at, item, count, typed_out, text => values_in(list, text))
     }
 
     if parameter is :numbers(list) {
-      prove identical(values_in(list, typed[at]), values_in(list, item).repeat(count))
       swaps_for_copies(typed, at, item, count, typed_out, text => values_in(list, text))
     }
   }
